@@ -1,0 +1,181 @@
+// The application to bundle, read from its JSON description. Names are resolved here, so the other
+// modules refer to a module or a screen by its position.
+import json { Json }
+
+pub type Amount = Int where it >= 0
+pub type Positive = Int where it >= 1
+type Name = Text where not it.is_empty(), "can't be empty"
+
+// About what the headers of a request and its response weigh.
+const default_request_cost = 1000
+
+pub data Description {
+  request_limit: Positive,
+  request_cost: Amount = default_request_cost,
+  modules: List<Module>,
+  screens: List<ScreenDescription>,
+  visits: List<VisitDescription>,
+}
+
+pub data Module { name: Name, bytes: Amount, admin_only: Bool = false }
+
+// `admin` has no default, since leaving it out by mistake would publish the screen's code.
+pub data ScreenDescription { name: Name, admin: Bool, modules: List<Text> }
+pub data VisitDescription { screens: List<Text>, count: Positive = 1 }
+
+pub Description is Json
+
+// `needs` lists each module once.
+pub data Screen { name: Text, is_admin: Bool, needs: List<Size> }
+
+// The screens that a visitor opens, in order, and how many visitors do so.
+pub data Visit { screens: List<Size>, count: Positive }
+
+pub type App {
+  pub readonly request_limit: Positive,
+  pub readonly request_cost: Amount,  // How many wasted bytes are as bad as one more request.
+  pub readonly modules: List<Module>,
+  pub readonly screens: List<Screen>,
+  pub readonly visits: List<Visit>,
+  pub readonly is_public: List<Bool>,  // For each module, whether a public screen needs it.
+}
+  claim @is_public.size == @modules.size
+  claim every at in 0..@modules.size { @is_public[at] == has_public_user(@screens, at) }
+  claim every at in 0..@modules.size { not (@modules[at].admin_only and @is_public[at]) }
+
+pub spec fn has_public_user(screens: [Screen], needed: Int) -> Bool {
+  any screen in screens {
+    not screen.is_admin and any each in screen.needs { each == needed }
+  }
+}
+
+pub type Problem =
+  | repeated_module(Text)
+  | repeated_screen(Text)
+  | unknown_module(screen: Text, name: Text)
+  | unknown_screen(visit_number: Int, name: Text)
+  | exposed(screen: Text, name: Text)
+  | limit_too_low(screen: Text)
+  | too_large
+
+pub Problem is Shown {
+  fn text(self) -> LogLine {
+    match self {
+      :repeated_module(name) => "two modules are named {name}"
+      :repeated_screen(name) => "two screens are named {name}"
+      :unknown_module(screen, name) => "screen {screen} needs {name}, which isn't a module"
+      :unknown_screen(number, name) => "visit {number} opens {name}, which isn't a screen"
+      :exposed(screen, name) => "public screen {screen} needs {name}, which is administrator-only"
+      :limit_too_low(screen) =>
+        "screen {screen} needs both public and administrator-only code, which takes two requests"
+      :too_large => "the sizes and visit counts are too large to add up in 63 bits"
+    }
+  }
+}
+
+pub fn App.read(source: [u8]) -> App { App.new(json.decode_strict<Description>(source)) }
+
+pub fn App.new(description: Description) -> App {
+  if not totals_fit(description) { fail Problem.too_large }
+  screens = resolve_screens(description)
+  visits = resolve_visits(description)
+  is_public = find_public_modules(description.modules, screens)
+  for screen in screens {
+    if fewest_requests(screen, is_public) > description.request_limit {
+      fail Problem.limit_too_low(screen.name)
+    }
+  }
+
+  App {
+    request_limit: description.request_limit,
+    request_cost: description.request_cost,
+    modules: description.modules,
+    screens,
+    visits,
+    is_public,
+  }
+}
+
+// No plan costs more than one in which every visitor fetches every module by its own request. If
+// that fits in an Int, so does every total. Merging may assume one more visit for each screen.
+fn totals_fit(description: Description) -> Bool {
+  request = i128(max(description.request_cost, 1))
+  one_visit = description.modules.sum(each => i128(each.bytes) + request)
+  visitors = description.visits.sum(visit => i128(visit.count)) + i128(description.screens.size)
+  max(one_visit, 1) <= i128(Int.max_value()) / max(visitors, 1)
+}
+
+fn resolve_screens(description: Description) -> List<Screen> {
+  var positions = Map<Text, Size>()
+  for at, each in description.modules {
+    if positions.has(each.name) { fail Problem.repeated_module(each.name) }
+    positions[each.name] = at
+  }
+
+  description.screens.map(screen => {
+    needs = screen.modules.map(name => {
+      positions.get(name) else fail Problem.unknown_module(screen.name, name)
+    })
+
+    Screen { name: screen.name, is_admin: screen.admin, needs: Set.of(needs).keys() }
+  })
+}
+
+fn resolve_visits(description: Description) -> List<Visit> {
+  var positions = Map<Text, Size>(), visits = List<Visit>()
+  for at, screen in description.screens {
+    if positions.has(screen.name) { fail Problem.repeated_screen(screen.name) }
+    positions[screen.name] = at
+  }
+
+  for at, visit in description.visits {
+    screens = visit.screens.map(name => {
+      positions.get(name) else fail Problem.unknown_screen(at + 1, name)
+    })
+
+    visits.push(Visit { screens, count: visit.count })
+  }
+
+  visits
+}
+
+fn find_public_modules(modules: [Module], screens: [Screen]) -> List<Bool> {
+  claim if succeeds { result.size == modules.size }
+  claim if succeeds {
+    every at in 0..modules.size {
+      result[at] == has_public_user(screens, at) and not (modules[at].admin_only and result[at])
+    }
+  }
+
+  var is_public = List.filled(modules.size, false)
+  for done, screen in screens {
+    invariant is_public.size == modules.size
+    invariant every at in 0..modules.size {
+      is_public[at] == has_public_user(screens[..done], at)
+        and not (modules[at].admin_only and is_public[at])
+    }
+
+    if screen.is_admin { continue }
+    if screen.needs.first_where(needed => modules[needed].admin_only) is some(exposed) {
+      fail Problem.exposed(screen.name, modules[exposed].name)
+    }
+
+    mark_all(edit is_public, screen.needs)
+  }
+
+  is_public
+}
+
+fn mark_all(edit marks: [Bool], positions: [Size]) {
+  claim every at in 0..marks.size {
+    marks[at] == ((old marks)[at] or any each in positions { each == at })
+  }
+
+  for at in positions { marks[at] = true }
+}
+
+// Public and administrator-only code can't share a bundle.
+fn fewest_requests(screen: Screen, is_public: [Bool]) -> Int {
+  Int(screen.needs.any(needed => is_public[needed]))
+    + Int(screen.needs.any(needed => not is_public[needed]))
+}
