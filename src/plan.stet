@@ -1,0 +1,166 @@
+// A division of the modules into bundles. A bundler only proposes which modules go together. The
+// rest is worked out here, and the claims say that no Plan can break the rules, whoever proposed
+// it.
+import ./app { App, Screen, has_public_user }
+
+pub data Bundle { modules: List<Size>, bytes: Int, is_public: Bool }
+
+pub type Plan {
+  pub readonly app: read App,
+  pub readonly bundles: List<Bundle>,
+  pub readonly bundle_of: List<Size>,        // For each module, the bundle that it's in.
+  pub readonly downloads: List<List<Size>>,  // For each screen, the bundles that it fetches.
+}
+  claim @bundle_of.size == @app.modules.size and @downloads.size == @app.screens.size
+  claim every home in @bundle_of { home < @bundles.size }
+  claim every bundle in @bundles {
+    every member in bundle.modules { member < @app.modules.size }
+  }
+  claim every fetched in @downloads {
+    every number in fetched { number < @bundles.size }
+  }
+  // **One home.** Each module is listed once in its own bundle, and in no other.
+  claim every number, bundle in @bundles {
+    every member, home in @bundle_of {
+      bundle.modules.count(each => each == member) == if home == number { 1 } else { 0 }
+    }
+  }
+  // **Nothing missing.** A screen fetches a bundle that lists each module that it needs.
+  claim every at, screen in @app.screens {
+    every needed in screen.needs {
+      any number in @downloads[at] { @bundles[number].modules.has(needed) }
+    }
+  }
+  // **Nothing exposed.** A public bundle holds only unmarked modules that a public screen needs,
+  // and a public screen fetches only public bundles.
+  claim every bundle in @bundles {
+    every member in bundle.modules {
+      if bundle.is_public {
+        has_public_user(@app.screens, member) and not @app.modules[member].admin_only
+      }
+    }
+  }
+  claim every at, screen in @app.screens {
+    every number in @downloads[at] { screen.is_admin or @bundles[number].is_public }
+  }
+  // A bundle weighs what its modules do.
+  claim every bundle in @bundles {
+    bundle.bytes == bundle.modules.sum(member => @app.modules[member].bytes)
+  }
+
+// A proposal that breaks a rule. Only a bug in a bundler leads to one.
+pub table BadProposal | message: LogLine {
+  wrong_size          | "doesn't give every module one bundle"
+  exposes             | "puts administrator-only code in a public bundle"
+}
+
+// Puts modules with the same label in one bundle. Bundles are in the order of their first modules.
+pub fn Plan.new(app: App, labels: [Size]) -> Plan {
+  if labels.size != app.modules.size { fail BadProposal.wrong_size }
+  (bundle_of, count) = renumber(labels)
+  bundles = make_bundles(app, list_members(bundle_of, count))
+  downloads = list_downloads(app.screens, bundle_of)
+  Plan { app, bundles, bundle_of, downloads }
+}
+
+// Merges the bundles that have the same label.
+pub fn Plan.merged(self, labels: [Size]) -> Plan {
+  if labels.size != @bundles.size { fail BadProposal.wrong_size }
+  Plan.new(@app, @bundle_of.map(number => labels[number]))
+}
+
+fn make_bundles(app: App, member_lists: [List<Size>]) -> List<Bundle> {
+  proved require every members in member_lists {
+    every member in members { member < app.modules.size }
+  }
+
+  claim if succeeds { result.size == member_lists.size }
+  claim if succeeds {
+    every number, bundle in result {
+      bundle.modules == member_lists[number]
+        and bundle.bytes == bundle.modules.sum(member => app.modules[member].bytes)
+        and every member in bundle.modules { app.is_public[member] == bundle.is_public }
+    }
+  }
+
+  var bundles = List<Bundle>()
+  for modules in member_lists {
+    is_public = modules.any(member => app.is_public[member])
+    if is_public and modules.any(member => not app.is_public[member]) { fail BadProposal.exposes }
+    bytes = modules.sum(member => app.modules[member].bytes)
+    bundles.push(Bundle { modules, bytes, is_public })
+  }
+
+  bundles
+}
+
+// Numbers the different labels from 0, and also returns how many there are.
+fn renumber(labels: [Size]) -> (List<Size>, Size) {
+  claim result.0.size == labels.size
+  claim every number in result.0 { number < result.1 }
+
+  var numbers = Map<Size, Size>(), renumbered = List<Size>()
+  for label in labels {
+    next = numbers.size
+    renumbered.push(numbers.get_or_insert(label, next))
+  }
+
+  (renumbered, numbers.size)
+}
+
+fn list_members(bundle_of: [Size], count: Size) -> List<List<Size>> {
+  claim result.size == count
+  claim every members in result {
+    every member in members { member < bundle_of.size }
+  }
+
+  claim every number, members in result {
+    every member, home in bundle_of {
+      members.count(each => each == member) == if home == number { 1 } else { 0 }
+    }
+  }
+
+  var lists = List.filled(count, List<Size>())
+  for next, its_bundle in bundle_of {
+    invariant lists.size == count
+    invariant every members in lists {
+      every member in members { member < next }
+    }
+
+    invariant every number, members in lists {
+      every member, home in bundle_of {
+        members.count(each => each == member)
+          == if member < next and home == number { 1 } else { 0 }
+      }
+    }
+
+    lists[its_bundle].push(next)
+  }
+
+  lists
+}
+
+fn list_downloads(screens: [Screen], bundle_of: [Size]) -> List<List<Size>> {
+  claim result.size == screens.size
+  claim every at, screen in screens { holds_exactly(result[at], screen.needs, bundle_of) }
+
+  var downloads = List<List<Size>>()
+  for screen in screens { downloads.push(bundles_holding(screen.needs, bundle_of)) }
+  downloads
+}
+
+// Each of the modules is in one of the bundles, and each of the bundles holds one of the modules.
+spec fn holds_exactly(bundles: [Size], modules: [Size], bundle_of: [Size]) -> Bool {
+  (every member in modules { member < bundle_of.size and bundles.has(bundle_of[member]) })
+    and every number in bundles {
+      any member in modules { member < bundle_of.size and bundle_of[member] == number }
+    }
+}
+
+fn bundles_holding(modules: [Size], bundle_of: [Size]) -> List<Size> {
+  claim holds_exactly(result, modules, bundle_of)
+
+  var numbers = Set<Size>()
+  for member in modules { numbers.add(bundle_of[member]) }
+  numbers.keys().sorted()
+}
