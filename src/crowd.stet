@@ -1,0 +1,81 @@
+// The visitors that merging plans for, arranged so that it's quick to count how many of them fetch
+// both of two bundles.
+//
+// A set of visitors is a row of bits. Each visit's count is split into powers of two, and each
+// power gets a bit. Bits of the same weight sit together in a band, so counting is a popcount per
+// word.
+import ./app { App }
+
+// The words from `start` to `end`, in which each bit stands for `weight` visitors.
+data Band { start: Size, end: Size, weight: Int }
+
+pub type Visitors { words: List<u64> }
+pub type Crowd { bands: List<Band>, width: Size, by_screen: List<Visitors> }
+
+pub fn Crowd.new(app: App) -> Crowd {
+  counts = count_by_screens(app)
+  var bands = List<Band>(), width = 0
+  var by_screen = List.filled(app.screens.size, Visitors { words: [] })
+  for power in 0..63 {
+    weight = 1 << power
+    start = width
+    var bit = 0
+    for screens, count in counts {
+      if (count & weight) == 0 { continue }
+      if bit % 64 == 0 {
+        width += 1
+        for edit visitors in by_screen { visitors.words.push(0) }
+      }
+
+      for screen in screens { by_screen[screen].words[width - 1] |= u64(1) << (bit % 64) }
+      bit += 1
+    }
+
+    if width > start { bands.push(Band { start, end: width, weight }) }
+  }
+
+  Crowd { bands, width, by_screen }
+}
+
+// What a visitor fetches in all depends only on which screens they open. A screen that no visit
+// opens gets one visitor, or merging would see no harm in loading it with other screens' code.
+fn count_by_screens(app: App) -> Map<List<Size>, Int> {
+  var counts = Map<List<Size>, Int>(), is_visited = List.filled(app.screens.size, false)
+  for visit in app.visits {
+    counts.get_or_insert(Set.of(visit.screens).keys().sorted(), 0) += visit.count
+    for screen in visit.screens { is_visited[screen] = true }
+  }
+
+  for screen in 0..app.screens.size {
+    if not is_visited[screen] { counts[[screen]] = 1 }
+  }
+
+  counts
+}
+
+// The visitors who open at least one of the screens.
+pub fn Crowd.opening(self, screens: [Size]) -> Visitors {
+  var visitors = Visitors { words: List.filled(@width, u64(0)) }
+  for screen in screens { visitors.add_all(@by_screen[screen]) }
+  visitors
+}
+
+pub fn Visitors.add_all(edit self, others: Visitors) {
+  for at, word in others.words { @words[at] |= word }
+}
+
+pub fn Crowd.count(self, visitors: Visitors) -> Int { @count_shared(visitors, visitors) }
+
+pub fn Crowd.count_shared(self, a: Visitors, b: Visitors) -> Int {
+  @bands.sum(band => {
+    band.weight * shared_bits(a.words[band.start..band.end], b.words[band.start..band.end])
+  })
+}
+
+simd fn shared_bits(a: [u64], b: [u64]) -> Int {
+  require a.size == b.size
+
+  var count = 0
+  for at in 0..a.size { count += Int((a[at] & b[at]).count_ones()) }
+  count
+}
