@@ -1,0 +1,112 @@
+import ./app { App, Visit }
+import ./samples { random_app, sketch }
+
+fn one_bundle_each(app: App) -> Plan {
+  Plan.new(app, List.filled_by(app.modules.size, at => Size(at)))
+}
+
+fn fitted(app: App) -> List<Size> {
+  plan = one_bundle_each(app)
+  plan.merged(meet_limit(plan)).bundle_of
+}
+
+test "the visits decide which merge wastes least" {
+  modules = "map:10 chart:20 table:500"
+  screens = "all:map,chart,table trip:map stats:chart,table"
+  expect fitted(sketch(modules, screens, "100:trip 100:stats", limit: 2)) == [0, 1, 1]
+
+  apart = "all:map,chart,table trip:map stats:chart sheet:table"
+  expect fitted(sketch(modules, apart, "9:trip,stats 9:sheet", limit: 2)) == [0, 0, 1]
+  expect fitted(sketch(modules, apart, "9:trip,sheet 9:stats", limit: 2)) == [0, 1, 0]
+}
+
+test "nothing is merged while the limit is met" {
+  expect fitted(sketch("a:1 b:1", "home:a,b", "5:home", limit: 2)) == [0, 1]
+}
+
+test "a free merge of public code with an administrator's isn't made" {
+  app = sketch("a:9 b:9 bans:0", "one:a two:b !staff:a,b,bans", "5:one 5:two", limit: 2)
+  expect fitted(app) == [0, 0, 1]
+}
+
+// The model keeps a bundle as a list of modules, and prices every pair afresh at each step.
+type Model { app: read App, bundles: List<List<Size>> }
+
+fn Model.new(app: App) -> Model {
+  Model { app, bundles: List.filled_by(app.modules.size, at => List.filled(1, Size(at))) }
+}
+
+fn Model.fetches(self, screen: Size, bundle: [Size]) -> Bool {
+  bundle.any(member => @app.screens[screen].needs.has(member))
+}
+
+fn Model.visitors(self, bundle: [Size]) -> Int {
+  var count = @app.visits.sum(visit => {
+    if visit.screens.any(screen => @fetches(screen, bundle)) { visit.count } else { 0 }
+  })
+
+  for screen in 0..@app.screens.size {
+    is_visited = @app.visits.any(visit => visit.screens.has(screen))
+    if not is_visited and @fetches(screen, bundle) { count += 1 }
+  }
+
+  count
+}
+
+fn Model.traffic(self, bundle: [Size]) -> Int {
+  @visitors(bundle) * bundle.sum(member => @app.modules[member].bytes)
+}
+
+fn Model.waste(self, a: [Size], b: [Size]) -> Int { @traffic(a + b) - @traffic(a) - @traffic(b) }
+
+fn Model.relieved(self, a: [Size], b: [Size]) -> Int {
+  var count = 0
+  for screen in 0..@app.screens.size {
+    is_over = @bundles.count(bundle => @fetches(screen, bundle)) > @app.request_limit
+    if is_over and @fetches(screen, a) and @fetches(screen, b) { count += 1 }
+  }
+
+  count
+}
+
+fn Model.cheapest(self, price: fn([Size], [Size]) -> F64?) -> (Size, Size)? {
+  var priced = List<(F64, Size, Size)>()
+  for later, a in @bundles {
+    for earlier, b in @bundles[..later] {
+      if @app.is_public[a[0]] != @app.is_public[b[0]] { continue }
+      priced.push((price(a, b) else continue, later, earlier))
+    }
+  }
+
+  (_, later, earlier) = try priced.min_by(entry => entry.0)
+  (later, earlier)
+}
+
+fn Model.merge(edit self, later: Size, earlier: Size) {
+  a = @bundles.remove(later)
+  b = @bundles.remove(earlier)
+  @bundles.push(a + b)
+}
+
+fn Model.bundle_of(self) -> List<Size> {
+  in_order = @bundles.map(bundle => bundle.sorted()).sorted()
+  List.filled_by(@app.modules.size, at => {
+    Size(in_order.find_where(bundle => bundle.has(at)) else panic("a module was lost"))
+  })
+}
+
+test "meeting the limit agrees with a slow model" (seed: u32) {
+  app = random_app(seed)
+  var model = Model.new(app)
+  loop {
+    (later, earlier) = model.cheapest((a, b) => {
+      relieved = model.relieved(a, b)
+      if relieved > 0 { F64(model.waste(a, b)) / F64(relieved) } else { none }
+    }) else break
+
+    model.merge(later, earlier)
+  }
+
+  expect fitted(app) == model.bundle_of()
+  expect Plan.new(app, fitted(app)).downloads.all(fetched => fetched.size <= app.request_limit)
+}
