@@ -30,7 +30,7 @@ pub fn group(module_count: usize, needs: &[Vec<usize>]) -> Vec<usize> {
 pub fn merge_smallest(
     groups: &[Group],
     downloads: &[Vec<usize>],
-    request_limit: usize,
+    request_limit: i64,
 ) -> Vec<usize> {
     let mut merged = Merged::new(groups);
     for screen in downloads {
@@ -41,7 +41,7 @@ pub fn merge_smallest(
             side.push(Reverse((merged.bytes[bundle], bundle)));
         }
 
-        for _ in request_limit..bundles.len() {
+        for _ in request_limit..bundles.len() as i64 {
             let sides = [&mut public, &mut private].into_iter();
             let Some((_, side)) = sides
                 .filter_map(|side| Some((smallest_pair_bytes(side)?, side)))

@@ -13,6 +13,6 @@ pub port OldBundler {
   // Takes the screens in order, and merges each one's smallest groups until it has no more than
   // `request_limit`. A public group is never merged with one that isn't, even if that leaves a
   // screen over the limit. `downloads` lists each screen's groups.
-  merge_smallest(groups: [Group], downloads: [List<Size>], request_limit: Size) readonly
+  merge_smallest(groups: [Group], downloads: [List<Size>], request_limit: Int) readonly
     -> List<Size>
 }

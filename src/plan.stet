@@ -52,10 +52,13 @@ pub type Plan {
 pub table BadProposal | message: LogLine {
   wrong_size          | "doesn't give every module one bundle"
   exposes             | "puts administrator-only code in a public bundle"
+  over_limit          | "leaves a screen over the request limit"
 }
 
 // Puts modules with the same label in one bundle. Bundles are in the order of their first modules.
 pub fn Plan.new(app: App, labels: [Size]) -> Plan {
+  claim if succeeds { identical(result.app, app) }
+
   if labels.size != app.modules.size { fail BadProposal.wrong_size }
   (bundle_of, count) = renumber(labels)
   bundles = make_bundles(app, list_members(bundle_of, count))
@@ -64,7 +67,9 @@ pub fn Plan.new(app: App, labels: [Size]) -> Plan {
 }
 
 // Merges the bundles that have the same label.
-pub fn Plan.merged(self, labels: [Size]) -> Plan {
+pub fn Plan.merged(take self, labels: [Size]) -> Plan {
+  claim if succeeds { identical(result.app, old @app) }
+
   if labels.size != @bundles.size { fail BadProposal.wrong_size }
   Plan.new(@app, @bundle_of.map(number => labels[number]))
 }

@@ -1,0 +1,59 @@
+// Makes the old plan and the new one, replays both, and decides which of them ships.
+import ./app { App }
+import ./merging
+import ./old_bundler { Group, OldBundler }
+import ./plan { BadProposal, Plan }
+import ./replay { Replay, bytes_fetched }
+
+// A plan that could ship, and its replay.
+pub type Candidate { pub readonly plan: Plan, pub readonly replay: Replay }
+  claim every fetched in @plan.downloads { fetched.size <= @plan.app.request_limit }
+  claim @replay.bytes == bytes_fetched(@plan, @plan.app.visits)
+
+fn Candidate.new(take plan: Plan) -> Candidate {
+  claim if succeeds { identical(result.plan, old plan) }
+
+  if plan.downloads.any(fetched => fetched.size > plan.app.request_limit) {
+    fail BadProposal.over_limit
+  }
+
+  replay = Replay.of(plan)
+  Candidate { plan, replay }
+}
+
+pub type Comparison { pub readonly old_way: Candidate, pub readonly new_way: Candidate }
+  claim identical(@old_way.plan.app, @new_way.plan.app)
+
+pub fn Comparison.run(app: App) -> Comparison {
+  claim if succeeds { identical(result.old_way.plan.app, app) }
+
+  needs = app.screens.map(screen => screen.needs)
+  groups = Plan.new(app, OldBundler.group(app.modules.size, needs))
+  old_way = Candidate.new(old_plan(groups))
+  new_way = Candidate.new(groups.merged(merging.meet_limit(groups)))
+  Comparison { old_way, new_way }
+}
+
+fn old_plan(take groups: Plan) -> Plan {
+  claim if succeeds { identical(result.app, old groups.app) }
+
+  sizes = groups.bundles.map(bundle => Group { bytes: bundle.bytes, is_public: bundle.is_public })
+  groups.merged(OldBundler.merge_smallest(sizes, groups.downloads, groups.app.request_limit))
+}
+
+pub fn Comparison.rejects_new_plan(self) -> Bool {
+  claim result
+    == (bytes_fetched(@new_way.plan, @new_way.plan.app.visits)
+      > bytes_fetched(@old_way.plan, @old_way.plan.app.visits))
+
+  @new_way.replay.bytes > @old_way.replay.bytes
+}
+
+pub fn Comparison.shipped(self) -> read Plan {
+  claim identical(result, if @rejects_new_plan() { @old_way.plan } else { @new_way.plan })
+
+  // Whatever ships, the visitors are no worse off than they were.
+  claim bytes_fetched(result, result.app.visits) <= bytes_fetched(@old_way.plan, result.app.visits)
+
+  if @rejects_new_plan() { @old_way.plan } else { @new_way.plan }
+}

@@ -1,0 +1,57 @@
+import ./samples { random_app, sketch }
+
+fn dashboard(limit: Int = 2) -> App {
+  screens = "all:map,chart,table trip:map stats:chart,table sheet:table"
+  sketch("map:10 chart:20 table:500", screens, "100:trip 100:stats 1:sheet", limit)
+}
+
+test "the new plan ships if it fetches fewer bytes" {
+  app = dashboard()
+  comparison = Comparison.run(app)
+  expect comparison.old_way.plan.bundle_of == [0, 0, 1]
+    and comparison.old_way.replay.bytes == 56_500
+  expect comparison.shipped().bundle_of == [0, 1, 1] and comparison.new_way.replay.bytes == 53_520
+  expect not comparison.rejects_new_plan()
+}
+
+test "the new plan ships on a tie" {
+  app = dashboard(limit: each(3, Int.max_value()))
+  comparison = Comparison.run(app)
+  expect comparison.new_way.replay.bytes == comparison.old_way.replay.bytes
+  expect not comparison.rejects_new_plan()
+}
+
+// Merging spares the unvisited screen b 20 bytes, at the cost of 1 byte in the only visit.
+test "the new plan is rejected if it fetches one byte more" {
+  app = sketch("x:1 y:10 z:20", "all:x,y,z a:z b:y c:x,z", "1:a", limit: 2)
+  comparison = Comparison.run(app)
+  expect comparison.new_way.replay.bytes == 21 and comparison.old_way.replay.bytes == 20
+  expect comparison.rejects_new_plan() and comparison.shipped().bundle_of == [0, 0, 1]
+}
+
+test "both plans keep the first grouping, and neither is ever refused" (seed: u32) {
+  app = random_app(seed)
+  comparison = Comparison.run(app)
+  for a in 0..app.modules.size {
+    for b in 0..a {
+      if app.screens.any(screen => screen.needs.has(a) != screen.needs.has(b)) { continue }
+      for plan in [comparison.old_way.plan, comparison.new_way.plan] {
+        expect plan.bundle_of[a] == plan.bundle_of[b]
+      }
+    }
+  }
+}
+
+test "a wrong answer from the Rust module is refused" {
+  app = sketch("core:9 cart:9 bans:1", "pay:core,cart !staff:core,bans", limit: 2)
+  OldBundler.group.answer_next([0, 1, 0])
+  expect Comparison.run(app) fails BadProposal.exposes
+  OldBundler.merge_smallest.answer_next([0, 1, 1])
+  expect Comparison.run(app) fails BadProposal.exposes
+  OldBundler.merge_smallest.answer_next([])
+  expect Comparison.run(app) fails BadProposal.wrong_size
+
+  crowded = dashboard()
+  OldBundler.merge_smallest.answer_next([0, 1, 2])
+  expect Comparison.run(crowded) fails BadProposal.over_limit
+}
