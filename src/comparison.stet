@@ -30,7 +30,7 @@ pub fn Comparison.run(app: App) -> Comparison {
   needs = app.screens.map(screen => screen.needs)
   groups = Plan.new(app, OldBundler.group(app.modules.size, needs))
   old_way = Candidate.new(old_plan(groups))
-  new_way = Candidate.new(groups.merged(merging.meet_limit(groups)))
+  new_way = Candidate.new(new_plan(groups, old_way.replay.bytes))
   Comparison { old_way, new_way }
 }
 
@@ -39,6 +39,15 @@ fn old_plan(take groups: Plan) -> Plan {
 
   sizes = groups.bundles.map(bundle => Group { bytes: bundle.bytes, is_public: bundle.is_public })
   groups.merged(OldBundler.merge_smallest(sizes, groups.downloads, groups.app.request_limit))
+}
+
+// Requests are only saved with bytes that the old plan fetched anyway, so that saving them is never
+// the reason for a rejection.
+fn new_plan(take groups: Plan, old_bytes: Int) -> Plan {
+  claim if succeeds { identical(result.app, old groups.app) }
+
+  fitted = groups.merged(merging.meet_limit(groups))
+  fitted.merged(merging.save_requests(fitted, old_bytes - Replay.of(fitted).bytes))
 }
 
 pub fn Comparison.rejects_new_plan(self) -> Bool {

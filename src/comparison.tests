@@ -42,6 +42,22 @@ test "both plans keep the first grouping, and neither is ever refused" (seed: u3
   }
 }
 
+test "bytes that the new plan saves can pay for fewer requests" {
+  modules = "map:10 chart:20 table:500 cart:5 pay:6"
+  screens = "all:map,chart,table trip:map stats:chart,table sheet:table one:cart two:pay"
+  app = sketch(modules, screens, "100:trip 100:stats 1:sheet 9:one,two 1:one", limit: 2, cost: 10)
+  comparison = Comparison.run(app)
+  expect comparison.shipped().bundle_of == [0, 1, 1, 2, 2]
+}
+
+test "saving requests never causes a rejection" (seed: u32) {
+  app = random_app(seed)
+  groups = Plan.new(app, OldBundler.group(app.modules.size, app.screens.map(each => each.needs)))
+  fitted_bytes = Replay.of(groups.merged(merging.meet_limit(groups))).bytes
+  comparison = Comparison.run(app)
+  expect comparison.rejects_new_plan() == (fitted_bytes > comparison.old_way.replay.bytes)
+}
+
 test "a wrong answer from the Rust module is refused" {
   app = sketch("core:9 cart:9 bans:1", "pay:core,cart !staff:core,bans", limit: 2)
   OldBundler.group.answer_next([0, 1, 0])

@@ -17,7 +17,7 @@ test "the shop's visitors no longer fetch reviews with the home screen" with sce
     manifest = json.decode_strict<Manifest>(run.stdout)
     expect manifest.plan == :new_accepted
     expect manifest.bundles.map(bundle => bundle.modules.join(" "))
-      == ["framework carousel", "reviews", "prices", "payment address-form", "refunds"]
+      == ["framework carousel", "reviews prices", "payment address-form", "refunds"]
     expect manifest.screens[0].fetched_bytes == 102_000
     expect run_command(each("", "-"), input: shop_text()) == run
   })

@@ -6,8 +6,18 @@ import ./plan { Plan }
 
 // Merges until no screen is over the request limit. A merge's price is the bytes that it wastes,
 // for each request that it takes from a screen that's over the limit.
-pub fn meet_limit(plan: Plan) -> List<Size> {
-  var merger = Merger.new(plan)
+pub fn meet_limit(plan: Plan) -> List<Size> { propose(plan, :meet_limit) }
+
+// Merges while the requests that a merge saves are worth more than the bytes that it wastes, and
+// wastes at most `spare_bytes` in all. A merge's price is the waste less that worth.
+pub fn save_requests(plan: Plan, spare_bytes: Int) -> List<Size> {
+  propose(plan, :save_requests(plan.app.request_cost, spare_bytes))
+}
+
+type Goal = meet_limit | save_requests(request_cost: Int, spare_bytes: Int)
+
+fn propose(plan: Plan, goal: Goal) -> List<Size> {
+  var merger = Merger.new(plan, goal)
   merger.run()
   merger.labels(plan.bundles.size)
 }
@@ -30,14 +40,16 @@ fn is_cheaper(a: Offer, b: Offer) -> Bool {
 }
 
 type Merger {
+  goal: Goal,
   crowd: Crowd,
   parts: List<Part>,     // A merge adds a part, and leaves its two halves as they were.
   unmerged: List<Size>,  // In ascending order.
   excess: List<Int>,     // For each screen, its requests less the limit.
   over_limit: BitSet,
+  wasted: Int = 0,  // The bytes that the merges so far have wasted.
 }
 
-fn Merger.new(plan: Plan) -> Merger {
+fn Merger.new(plan: Plan, goal: Goal) -> Merger {
   crowd = Crowd.new(plan.app)
   var users = List.filled(plan.bundles.size, List<Size>()), over_limit = BitSet.new()
   excess = plan.downloads.map(fetched => fetched.size - plan.app.request_limit)
@@ -62,7 +74,7 @@ fn Merger.new(plan: Plan) -> Merger {
     unmerged.push(number)
   }
 
-  Merger { crowd, parts, unmerged, excess, over_limit }
+  Merger { goal, crowd, parts, unmerged, excess, over_limit }
 }
 
 // The price of merging two parts must never fall as other merges are made. An offer that's out of
@@ -96,9 +108,19 @@ fn Merger.best_offer(self, part: Size) -> Offer? {
 // Returns none for a merge that isn't allowed or doesn't help.
 fn Merger.price(self, a: Part, b: Part) -> F64? {
   if a.is_public != b.is_public { return none }
-  relieved = count_in_all(a.screens, b.screens, @over_limit)
-  if relieved == 0 { return none }
-  F64(wasted_bytes(a, b, @crowd.count_shared(a.visitors, b.visitors))) / F64(relieved)
+  match @goal {
+    :meet_limit => {
+      relieved = count_in_all(a.screens, b.screens, @over_limit)
+      if relieved == 0 { return none }
+      F64(wasted_bytes(a, b, @crowd.count_shared(a.visitors, b.visitors))) / F64(relieved)
+    }
+    :save_requests(request_cost, spare_bytes) => {
+      saved_requests = @crowd.count_shared(a.visitors, b.visitors)
+      waste = wasted_bytes(a, b, saved_requests)
+      price = waste - saved_requests * request_cost
+      if price < 0 and @wasted + waste <= spare_bytes { F64(price) } else { none }
+    }
+  }
 }
 
 // After a merge, the visitors who fetched just one of the parts fetch the other too.
@@ -123,6 +145,7 @@ fn Merger.merge(edit self, first: Size, second: Size) -> Size {
     if @excess[screen] == 0 { @over_limit.remove(screen) }
   }
 
+  @wasted += wasted_bytes(part, other, @crowd.count_shared(part.visitors, other.visitors))
   part.bytes += other.bytes
   part.screens.add_all(other.screens)
   part.visitors.add_all(other.visitors)

@@ -29,6 +29,26 @@ test "a free merge of public code with an administrator's isn't made" {
   expect fitted(app) == [0, 0, 1]
 }
 
+fn thrifty(app: App, spare_bytes: Int) -> List<Size> {
+  plan = one_bundle_each(app)
+  plan.merged(save_requests(plan, spare_bytes)).bundle_of
+}
+
+// Merging wastes 2 * 50 bytes, and saves 10 requests.
+fn checkout(cost: Int) -> App {
+  sketch("cart:9 pay:50", "one:cart two:pay", "10:one,two 2:one", cost: cost)
+}
+
+test "a merge is made if its requests are worth more than its waste" {
+  expect thrifty(checkout(cost: 11), 1000) == [0, 0]
+  expect thrifty(checkout(cost: 10), 1000) == [0, 1]
+}
+
+test "a merge isn't made without the bytes to spare" {
+  expect thrifty(checkout(cost: 999), 100) == [0, 0]
+  expect thrifty(checkout(cost: 999), each(99, 0, -1)) == [0, 1]
+}
+
 // The model keeps a bundle as a list of modules, and prices every pair afresh at each step.
 type Model { app: read App, bundles: List<List<Size>> }
 
@@ -109,4 +129,23 @@ test "meeting the limit agrees with a slow model" (seed: u32) {
 
   expect fitted(app) == model.bundle_of()
   expect Plan.new(app, fitted(app)).downloads.all(fetched => fetched.size <= app.request_limit)
+}
+
+test "saving requests agrees with a slow model" (seed: u32) {
+  app = random_app(seed)
+  for spare_bytes in [-1, 0, 30, 1000, 1_000_000] {
+    var model = Model.new(app), left = spare_bytes
+    loop {
+      (later, earlier) = model.cheapest((a, b) => {
+        saved = model.visitors(a) + model.visitors(b) - model.visitors(a + b)
+        price = model.waste(a, b) - saved * app.request_cost
+        if price < 0 and model.waste(a, b) <= left { F64(price) } else { none }
+      }) else break
+
+      left -= model.waste(model.bundles[later], model.bundles[earlier])
+      model.merge(later, earlier)
+    }
+
+    expect thrifty(app, spare_bytes) == model.bundle_of()
+  }
 }
