@@ -68,7 +68,7 @@ pub Problem is Shown {
       :exposed(screen, name) => "public screen {screen} needs {name}, which is administrator-only"
       :limit_too_low(screen) =>
         "screen {screen} needs both public and administrator-only code, which takes two requests"
-      :too_large => "the sizes and visit counts are too large to add up in 63 bits"
+      :too_large => "the sizes, request cost and visit counts are too large to add up in 63 bits"
     }
   }
 }
