@@ -19,3 +19,23 @@ SPEC.md is a short brief, so these were decided without the owner.
 4. The plan that ships never makes the typical visits fetch more bytes than the old plan does.
 5. No screen needs more requests than the limit.
 6. Modules that the first grouping puts together stay together.
+
+## Other rules
+- A rejection is also reported on standard error. On a tie in bytes, the new plan ships.
+- Only the modules' bytes decide a rejection. `request_cost` isn't counted, and the new plan may take
+  more requests than the old one.
+- If the old plan wastes nothing, the new one makes only merges that waste nothing, whatever a request
+  costs.
+- While merges are chosen, a screen that no visit opens counts as having one visitor. The replay
+  doesn't count that visitor.
+- Modules that no screen needs share one bundle, which isn't public and which no screen fetches.
+- An administrator's screen fetches public bundles too. If it needs both kinds of code, a limit of 1
+  is refused.
+- The old merging takes the screens in the order given, and merges each one's two smallest bundles of
+  the same kind until that screen meets the limit.
+- Two modules, or two screens, can't have the same name. A module that a screen lists twice counts
+  once.
+- A description is refused if its totals could pass 2^63 - 1, as they would if every visitor fetched
+  every module by its own request.
+- The same description always gives the same manifest. Bundles are numbered by their first modules, so
+  an id can change when the description does.
