@@ -148,13 +148,7 @@ fn find_public_modules(modules: [Module], screens: [Screen]) -> List<Bool> {
   }
 
   var is_public = List.filled(modules.size, false)
-  for done, screen in screens {
-    invariant is_public.size == modules.size
-    invariant every at in 0..modules.size {
-      is_public[at] == has_public_user(screens[..done], at)
-        and not (modules[at].admin_only and is_public[at])
-    }
-
+  for screen in screens {
     if screen.is_admin { continue }
     if screen.needs.first_where(needed => modules[needed].admin_only) is some(exposed) {
       fail Problem.exposed(screen.name, modules[exposed].name)

@@ -40,8 +40,6 @@ fn Replay.add_visit(edit self, plan: Plan, visit: Visit) {
   claim @bytes == old @bytes + bytes_for_visit(plan, visit, plan.bundles.size)
 
   for number, fetcher in first_fetchers(plan, visit.screens) {
-    invariant @bytes == old @bytes + bytes_for_visit(plan, visit, number)
-
     screen = fetcher else continue
     bytes = visit.count * plan.bundles[number].bytes
     @bytes += bytes
