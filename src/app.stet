@@ -25,7 +25,6 @@ pub data VisitDescription { screens: List<Text>, count: Positive = 1 }
 
 pub Description is Json
 
-// `needs` lists each module once.
 pub data Screen { name: Text, is_admin: Bool, needs: List<Size> }
 
 // The screens that a visitor opens, in order, and how many visitors do so.
@@ -39,6 +38,15 @@ pub type App {
   pub readonly visits: List<Visit>,
   pub readonly is_public: List<Bool>,  // For each module, whether a public screen needs it.
 }
+  // A position and a name each stand for one thing, so a rule about positions holds of names too.
+  claim @modules.all_distinct(each => each.name) and @screens.all_distinct(each => each.name)
+  claim every screen in @screens {
+    screen.needs.all_distinct(needed => needed)
+      and every needed in screen.needs { needed < @modules.size }
+  }
+  claim every visit in @visits {
+    every opened in visit.screens { opened < @screens.size }
+  }
   claim @is_public.size == @modules.size
   claim every at in 0..@modules.size { @is_public[at] == has_public_user(@screens, at) }
   claim every at in 0..@modules.size { not (@modules[at].admin_only and @is_public[at]) }
@@ -46,6 +54,45 @@ pub type App {
 pub spec fn has_public_user(screens: [Screen], needed: Int) -> Bool {
   any screen in screens {
     not screen.is_admin and any each in screen.needs { each == needed }
+  }
+}
+
+// The application says just what the description does, with positions in place of names.
+pub spec fn App.matches(self, description: Description) -> Bool {
+  @request_limit == description.request_limit
+    and @request_cost == description.request_cost
+    and @modules == description.modules
+    and screens_match(@screens, description)
+    and visits_match(@visits, description)
+}
+
+spec fn screens_match(screens: [Screen], description: Description) -> Bool {
+  screens.size == description.screens.size and every at, described in description.screens {
+    screens[at].name == described.name
+      and screens[at].is_admin == described.admin
+      and needs_match(screens[at].needs, described.modules, description.modules)
+  }
+}
+
+// No module is dropped, and none is added.
+spec fn needs_match(needs: [Size], names: [Text], modules: [Module]) -> Bool {
+  (every needed in needs { needed < modules.size and names.has(modules[needed].name) })
+    and every name in names {
+      any needed in needs { needed < modules.size and modules[needed].name == name }
+    }
+}
+
+spec fn visits_match(visits: [Visit], description: Description) -> Bool {
+  visits.size == description.visits.size and every at, described in description.visits {
+    visits[at].count == described.count
+      and route_matches(visits[at].screens, described.screens, description.screens)
+  }
+}
+
+// The same screens are opened, in the same order.
+spec fn route_matches(route: [Size], names: [Text], screens: [ScreenDescription]) -> Bool {
+  route.size == names.size and every step, opened in route {
+    opened < screens.size and screens[opened].name == names[step]
   }
 }
 
@@ -76,6 +123,8 @@ pub Problem is Shown {
 pub fn App.read(source: [u8]) -> App { App.new(json.decode_strict<Description>(source)) }
 
 pub fn App.new(description: Description) -> App {
+  claim if succeeds { result.matches(description) }
+
   if not totals_fit(description) { fail Problem.too_large }
   screens = resolve_screens(description)
   visits = resolve_visits(description)
@@ -106,33 +155,81 @@ fn totals_fit(description: Description) -> Bool {
 }
 
 fn resolve_screens(description: Description) -> List<Screen> {
-  var positions = Map<Text, Size>()
+  claim if succeeds { description.modules.all_distinct(each => each.name) }
+  claim if succeeds { screens_match(result, description) }
+  claim if succeeds {
+    every screen in result { screen.needs.all_distinct(needed => needed) }
+  }
+
+  var positions = Map<Text, Size>(), screens = List<Screen>()
   for at, each in description.modules {
+    invariant every name, found in positions {
+      found < at and description.modules[found].name == name
+    }
+
     if positions.has(each.name) { fail Problem.repeated_module(each.name) }
     positions[each.name] = at
   }
 
-  description.screens.map(screen => {
-    needs = screen.modules.map(name => {
+  for at, screen in description.screens {
+    invariant screens.size == at and every done, resolved in screens {
+      resolved.name == description.screens[done].name
+        and resolved.is_admin == description.screens[done].admin
+        and resolved.needs.all_distinct(needed => needed)
+        and needs_match(resolved.needs, description.screens[done].modules, description.modules)
+    }
+
+    listed = screen.modules.map(name => {
       positions.get(name) else fail Problem.unknown_module(screen.name, name)
     })
 
-    Screen { name: screen.name, is_admin: screen.admin, needs: Set.of(needs).keys() }
-  })
+    prove listed.size == screen.modules.size
+    prove every i, needed in listed {
+      needed < description.modules.size and description.modules[needed].name == screen.modules[i]
+    }
+
+    prove needs_match(listed, screen.modules, description.modules)
+    needs = without_repeats(listed)
+    prove needs_match(needs, screen.modules, description.modules)
+    screens.push(Screen { name: screen.name, is_admin: screen.admin, needs })
+  }
+
+  screens
+}
+
+fn without_repeats(positions: [Size]) -> List<Size> {
+  claim result.all_distinct(at => at)
+  claim every at in positions { result.has(at) }
+  claim every at in result { positions.has(at) }
+
+  Set.of(positions).keys()
 }
 
 fn resolve_visits(description: Description) -> List<Visit> {
+  claim if succeeds { description.screens.all_distinct(each => each.name) }
+  claim if succeeds { visits_match(result, description) }
+
   var positions = Map<Text, Size>(), visits = List<Visit>()
   for at, screen in description.screens {
+    invariant every name, found in positions {
+      found < at and description.screens[found].name == name
+    }
+
     if positions.has(screen.name) { fail Problem.repeated_screen(screen.name) }
     positions[screen.name] = at
   }
 
   for at, visit in description.visits {
+    invariant visits.size == at and every done, resolved in visits {
+      resolved.count == description.visits[done].count
+        and route_matches(resolved.screens, description.visits[done].screens, description.screens)
+    }
+
     screens = visit.screens.map(name => {
       positions.get(name) else fail Problem.unknown_screen(at + 1, name)
     })
 
+    prove route_matches(screens, visit.screens, description.screens)
     visits.push(Visit { screens, count: visit.count })
   }
 
