@@ -96,6 +96,50 @@ spec fn route_matches(route: [Size], names: [Text], screens: [ScreenDescription]
   }
 }
 
+// The descriptions that are accepted, by name and without regard to how they're resolved.
+pub spec fn Description.is_valid(self) -> Bool {
+  @dearest_total() <= Int.max_value()
+    and @modules.all_distinct(each => each.name)
+    and @screens.all_distinct(each => each.name)
+    and @knows_modules()
+    and @knows_screens()
+    and (every each in @modules { not (each.admin_only and @is_public(each.name)) })
+    and every screen in @screens { @request_limit >= 2 or not @needs_both_kinds(screen) }
+}
+
+// Whether a public screen needs the module of this name.
+pub spec fn Description.is_public(self, name: Text) -> Bool {
+  any screen in @screens { not screen.admin and screen.modules.has(name) }
+}
+
+spec fn Description.needs_both_kinds(self, screen: ScreenDescription) -> Bool {
+  (any name in screen.modules { @is_public(name) })
+    and any name in screen.modules { not @is_public(name) }
+}
+
+spec fn Description.knows_modules(self) -> Bool {
+  every screen in @screens {
+    every name in screen.modules {
+      any each in @modules { each.name == name }
+    }
+  }
+}
+
+spec fn Description.knows_screens(self) -> Bool {
+  every visit in @visits {
+    every name in visit.screens {
+      any each in @screens { each.name == name }
+    }
+  }
+}
+
+// No plan costs more than one in which every visitor fetches every module by its own request.
+// Merging may assume one more visitor for each screen.
+spec fn Description.dearest_total(self) -> Int {
+  max(@modules.sum(each => each.bytes + max(@request_cost, 1)), 1)
+    * max(@visits.sum(visit => visit.count) + @screens.size, 1)
+}
+
 pub type Problem =
   | repeated_module(Text)
   | repeated_screen(Text)
@@ -123,11 +167,13 @@ pub Problem is Shown {
 pub fn App.read(source: [u8]) -> App { App.new(json.decode_strict<Description>(source)) }
 
 pub fn App.new(description: Description) -> App {
+  claim succeeds == description.is_valid()
   claim if succeeds { result.matches(description) }
 
   if not totals_fit(description) { fail Problem.too_large }
   screens = resolve_screens(description)
   visits = resolve_visits(description)
+  proof public_by_name(description, screens)
   is_public = find_public_modules(description.modules, screens)
   for screen in screens {
     if fewest_requests(screen, is_public) > description.request_limit {
@@ -145,9 +191,17 @@ pub fn App.new(description: Description) -> App {
   }
 }
 
-// No plan costs more than one in which every visitor fetches every module by its own request. If
-// that fits in an Int, so does every total. Merging may assume one more visit for each screen.
+proof fn public_by_name(description: Description, screens: [Screen]) {
+  require description.modules.all_distinct(each => each.name), screens_match(screens, description)
+  claim every at, each in description.modules {
+    has_public_user(screens, at) == description.is_public(each.name)
+  }
+}
+
+// If the dearest total fits in an Int, so does every other.
 fn totals_fit(description: Description) -> Bool {
+  claim result == (description.dearest_total() <= Int.max_value())
+
   request = i128(max(description.request_cost, 1))
   one_visit = description.modules.sum(each => i128(each.bytes) + request)
   visitors = description.visits.sum(visit => i128(visit.count)) + i128(description.screens.size)
@@ -155,7 +209,8 @@ fn totals_fit(description: Description) -> Bool {
 }
 
 fn resolve_screens(description: Description) -> List<Screen> {
-  claim if succeeds { description.modules.all_distinct(each => each.name) }
+  claim succeeds
+    == (description.modules.all_distinct(each => each.name) and description.knows_modules())
   claim if succeeds { screens_match(result, description) }
   claim if succeeds {
     every screen in result { screen.needs.all_distinct(needed => needed) }
@@ -206,7 +261,8 @@ fn without_repeats(positions: [Size]) -> List<Size> {
 }
 
 fn resolve_visits(description: Description) -> List<Visit> {
-  claim if succeeds { description.screens.all_distinct(each => each.name) }
+  claim succeeds
+    == (description.screens.all_distinct(each => each.name) and description.knows_screens())
   claim if succeeds { visits_match(result, description) }
 
   var positions = Map<Text, Size>(), visits = List<Visit>()
@@ -237,6 +293,10 @@ fn resolve_visits(description: Description) -> List<Visit> {
 }
 
 fn find_public_modules(modules: [Module], screens: [Screen]) -> List<Bool> {
+  claim if fails {
+    any at, each in modules { each.admin_only and has_public_user(screens, at) }
+  }
+
   claim if succeeds { result.size == modules.size }
   claim if succeeds {
     every at in 0..modules.size {

@@ -67,3 +67,19 @@ test "totals that could overflow are refused" {
   expect blog_with("100", "{largest + 1}") fails Problem.too_large
   expect blog_with("7", "{Int.max_value()}") fails Problem.too_large
 }
+
+test "a field that's given twice is refused, so a later one can't publish a screen" {
+  twice = `"admin": true, "admin": false`
+  expect blog_with(`"admin": true`, twice) fails json.Error { path: "screens[1].admin", .. }
+}
+
+test "a refusal says what's wrong, and where" {
+  expect "{Problem.repeated_module("core")}" == "two modules are named core"
+  expect "{Problem.repeated_screen("home")}" == "two screens are named home"
+  expect "{Problem.unknown_module("staff", "x")}" == "screen staff needs x, which isn't a module"
+  expect "{Problem.unknown_screen(2, "x")}" == "visit 2 opens x, which isn't a screen"
+  expect "{Problem.limit_too_low("staff")}"
+    == "screen staff needs both public and administrator-only code, which takes two requests"
+  expect "{Problem.too_large}"
+    == "the sizes, request cost and visit counts are too large to add up in 63 bits"
+}
