@@ -31,6 +31,13 @@ pub type Plan {
       any number in @downloads[at] { @bundles[number].modules.has(needed) }
     }
   }
+  // **Nothing extra.** A screen fetches only bundles that list a module that it needs, each once.
+  claim every at, screen in @app.screens {
+    every number in @downloads[at] {
+      any needed in screen.needs { @bundles[number].modules.has(needed) }
+    }
+  }
+  claim every fetched in @downloads { fetched.all_distinct(number => number) }
   // **Nothing exposed.** A public bundle holds only unmarked modules that a public screen needs,
   // and a public screen fetches only public bundles.
   claim every bundle in @bundles {
@@ -58,6 +65,7 @@ pub table BadProposal | message: LogLine {
 // Puts modules with the same label in one bundle. Bundles are in the order of their first modules.
 pub fn Plan.new(app: App, labels: [Size]) -> Plan {
   claim if succeeds { identical(result.app, app) }
+  claim if succeeds { groups_alike(result.bundle_of, labels) }
 
   if labels.size != app.modules.size { fail BadProposal.wrong_size }
   (bundle_of, count) = renumber(labels)
@@ -66,9 +74,20 @@ pub fn Plan.new(app: App, labels: [Size]) -> Plan {
   Plan { app, bundles, bundle_of, downloads }
 }
 
+// Two items share a label in one list exactly when they do in the other.
+pub spec fn groups_alike(these: [Size], those: [Size]) -> Bool {
+  these.size == those.size and every a in 0..these.size {
+    every b in 0..these.size { (these[a] == these[b]) == (those[a] == those[b]) }
+  }
+}
+
 // Merges the bundles that have the same label.
 pub fn Plan.merged(take self, labels: [Size]) -> Plan {
   claim if succeeds { identical(result.app, old @app) }
+  claim if succeeds {
+    labels.size == (old @bundles).size
+      and groups_alike(result.bundle_of, (old @bundle_of).map(number => labels[number]))
+  }
 
   if labels.size != @bundles.size { fail BadProposal.wrong_size }
   Plan.new(@app, @bundle_of.map(number => labels[number]))
@@ -101,11 +120,18 @@ fn make_bundles(app: App, member_lists: [List<Size>]) -> List<Bundle> {
 
 // Numbers the different labels from 0, and also returns how many there are.
 fn renumber(labels: [Size]) -> (List<Size>, Size) {
-  claim result.0.size == labels.size
+  claim groups_alike(result.0, labels)
   claim every number in result.0 { number < result.1 }
 
   var numbers = Map<Size, Size>(), renumbered = List<Size>()
-  for label in labels {
+  for at, label in labels {
+    invariant renumbered.size == at
+    invariant every done in 0..at { numbers.get(labels[done]) == renumbered[done] }
+    invariant every _, number in numbers { number < numbers.size }
+    invariant every a, first in numbers {
+      every b, second in numbers { a == b or first != second }
+    }
+
     next = numbers.size
     renumbered.push(numbers.get_or_insert(label, next))
   }
@@ -154,9 +180,11 @@ fn list_downloads(screens: [Screen], bundle_of: [Size]) -> List<List<Size>> {
   downloads
 }
 
-// Each of the modules is in one of the bundles, and each of the bundles holds one of the modules.
+// Each of the modules is in one of the bundles, each of the bundles holds one of the modules, and
+// no bundle is repeated.
 spec fn holds_exactly(bundles: [Size], modules: [Size], bundle_of: [Size]) -> Bool {
   (every member in modules { member < bundle_of.size and bundles.has(bundle_of[member]) })
+    and bundles.all_distinct(number => number)
     and every number in bundles {
       any member in modules { member < bundle_of.size and bundle_of[member] == number }
     }
