@@ -1,5 +1,6 @@
 // Makes the old plan and the new one, replays both, and decides which of them ships.
 import ./app { App }
+import ./grouping { is_grouped_by_users, keeps_groups }
 import ./merging
 import ./old_bundler { Group, OldBundler }
 import ./plan { BadProposal, Plan }
@@ -8,9 +9,11 @@ import ./replay { Replay, bytes_fetched }
 // A plan that could ship, and its replay.
 pub type Candidate { pub readonly plan: Plan, pub readonly replay: Replay }
   claim every fetched in @plan.downloads { fetched.size <= @plan.app.request_limit }
+  claim keeps_groups(@plan)
   claim @replay.bytes == bytes_fetched(@plan, @plan.app.visits)
 
 fn Candidate.new(take plan: Plan) -> Candidate {
+  proved require keeps_groups(plan)
   claim if succeeds { identical(result.plan, old plan) }
 
   if plan.downloads.any(fetched => fetched.size > plan.app.request_limit) {
@@ -27,15 +30,27 @@ pub type Comparison { pub readonly old_way: Candidate, pub readonly new_way: Can
 pub fn Comparison.run(app: App) -> Comparison {
   claim if succeeds { identical(result.old_way.plan.app, app) }
 
-  needs = app.screens.map(screen => screen.needs)
-  groups = Plan.new(app, OldBundler.group(app.modules.size, needs))
+  groups = first_grouping(app)
   old_way = Candidate.new(old_plan(groups))
   new_way = Candidate.new(new_plan(groups, old_way.replay.bytes))
   Comparison { old_way, new_way }
 }
 
+fn first_grouping(app: App) -> Plan {
+  claim if succeeds { identical(result.app, app) and keeps_groups(result) }
+  claim if succeeds { is_grouped_by_users(result) }
+
+  needs = app.screens.map(screen => screen.needs)
+  groups = Plan.new(app, OldBundler.group(app.modules.size, needs))
+  if not is_grouped_by_users(groups) { fail BadProposal.misgroups }
+  groups
+}
+
 fn old_plan(take groups: Plan) -> Plan {
-  claim if succeeds { identical(result.app, old groups.app) }
+  proved require keeps_groups(groups)
+  claim if succeeds {
+    identical(result.app, old groups.app) and keeps_groups(result)
+  }
 
   sizes = groups.bundles.map(bundle => Group { bytes: bundle.bytes, is_public: bundle.is_public })
   groups.merged(OldBundler.merge_smallest(sizes, groups.downloads, groups.app.request_limit))
@@ -44,7 +59,10 @@ fn old_plan(take groups: Plan) -> Plan {
 // Requests are only saved with bytes that the old plan fetched anyway, so that saving them is never
 // the reason for a rejection.
 fn new_plan(take groups: Plan, old_bytes: Int) -> Plan {
-  claim if succeeds { identical(result.app, old groups.app) }
+  proved require keeps_groups(groups)
+  claim if succeeds {
+    identical(result.app, old groups.app) and keeps_groups(result)
+  }
 
   fitted = groups.merged(merging.meet_limit(groups))
   fitted.merged(merging.save_requests(fitted, old_bytes - Replay.of(fitted).bytes))

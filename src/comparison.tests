@@ -71,3 +71,11 @@ test "a wrong answer from the Rust module is refused" {
   OldBundler.merge_smallest.answer_next([0, 1, 2])
   expect Comparison.run(crowded) fails BadProposal.over_limit
 }
+
+test "a first grouping that splits a group, or joins two, is refused" {
+  app = sketch("core:9 cart:9 pay:9", "home:core shop:core,cart,pay")
+  split: List<Size> = [0, 1, 2]
+  joined: List<Size> = [0, 0, 0]
+  OldBundler.group.answer_next(each(split, joined))
+  expect Comparison.run(app) fails BadProposal.misgroups
+}

@@ -1,6 +1,7 @@
 // These tests run the real main, and the real Rust module, on a simulated machine.
 import tasks
 import server/scenarios { CommandResult, run_command, start_command }
+import ./old_bundler { OldBundler }
 
 const shop: [u8] = embed "../demo/shop.json"
 
@@ -65,6 +66,14 @@ test "a mistake is explained, and no manifest is printed" with scenarios {
       == refusal(1, "public screen orders needs refunds, which is administrator-only")
     expect run_command("", input: shop_text().replace("90000", "-1"))
       == refusal(1, `"modules[0].bytes": must be at least 0`)
+  })
+}
+
+test "a bug in the Rust module is reported, and no manifest is printed" with scenarios {
+  OldBundler.group.answer_next([0, 0, 0, 0, 0, 0, 1])
+  with_tool(() => {
+    problem = "doesn't group the modules by the screens that need them"
+    expect run_command("shop.json") == refusal(4, "this is a bug: a bundler's proposal {problem}")
   })
 }
 

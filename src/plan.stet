@@ -59,6 +59,7 @@ pub type Plan {
 pub table BadProposal | message: LogLine {
   wrong_size          | "doesn't give every module one bundle"
   exposes             | "puts administrator-only code in a public bundle"
+  misgroups           | "doesn't group the modules by the screens that need them"
   over_limit          | "leaves a screen over the request limit"
 }
 
