@@ -10,7 +10,7 @@ import ./replay { Replay, bytes_fetched }
 pub type Candidate { pub readonly plan: Plan, pub readonly replay: Replay }
   claim every fetched in @plan.downloads { fetched.size <= @plan.app.request_limit }
   claim keeps_groups(@plan)
-  claim @replay.bytes == bytes_fetched(@plan, @plan.app.visits)
+  claim @replay.is_of(@plan)
 
 fn Candidate.new(take plan: Plan) -> Candidate {
   proved require keeps_groups(plan)

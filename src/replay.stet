@@ -6,6 +6,17 @@ import ./plan { Plan }
 // Totals over all visitors. A bundle's bytes count toward the screen that first fetches it.
 pub data Replay { bytes: Int, requests: Int, bytes_by_screen: List<Int> }
 
+// Every figure is the right one for this plan, and the screens' bytes add up to the total.
+pub spec fn Replay.is_of(self, plan: Plan) -> Bool {
+  @bytes == bytes_fetched(plan, plan.app.visits)
+    and @requests == requests_made(plan, plan.app.visits)
+    and @bytes_by_screen.sum() == @bytes
+    and @bytes_by_screen.size == plan.app.screens.size
+    and every screen, bytes in @bytes_by_screen {
+      bytes == bytes_fetched_on(plan, plan.app.visits, screen)
+    }
+}
+
 pub spec fn bytes_fetched(plan: Plan, visits: [Visit]) -> Int {
   visits.sum(visit => bytes_for_visit(plan, visit, plan.bundles.size))
 }
@@ -21,25 +32,85 @@ spec fn bytes_for_visit(plan: Plan, visit: Visit, end: Int) -> Int {
   })
 }
 
-spec fn is_fetched(plan: Plan, opened: [Size], number: Int) -> Bool {
-  any screen in opened {
-    screen < plan.downloads.size and any each in plan.downloads[screen] { each == number }
+pub spec fn requests_made(plan: Plan, visits: [Visit]) -> Int {
+  visits.sum(visit => requests_for_visit(plan, visit, plan.bundles.size))
+}
+
+spec fn requests_for_visit(plan: Plan, visit: Visit, end: Int) -> Int {
+  visit.count * range_list(0, end).count(number => is_fetched(plan, visit.screens, number))
+}
+
+// What all the visitors fetch on opening this screen.
+pub spec fn bytes_fetched_on(plan: Plan, visits: [Visit], screen: Int) -> Int {
+  visits.sum(visit => bytes_on_screen(plan, visit, screen, plan.bundles.size))
+}
+
+spec fn bytes_on_screen(plan: Plan, visit: Visit, screen: Int, end: Int) -> Int {
+  range_list(0, end).sum(number => {
+    if 0 <= number < plan.bundles.size and is_first_to_fetch(plan, visit.screens, screen, number) {
+      visit.count * plan.bundles[number].bytes
+    } else {
+      0
+    }
+  })
+}
+
+// The screen is opened, and needs the bundle, at a step when it isn't in the cache yet.
+spec fn is_first_to_fetch(plan: Plan, opened: [Size], screen: Int, number: Int) -> Bool {
+  any step, each in opened {
+    each == screen
+      and fetches(plan, screen, number)
+      and every earlier in 0..step { not fetches(plan, opened[earlier], number) }
   }
 }
 
+spec fn is_fetched(plan: Plan, opened: [Size], number: Int) -> Bool {
+  any screen in opened { fetches(plan, screen, number) }
+}
+
+spec fn fetches(plan: Plan, screen: Int, number: Int) -> Bool {
+  0 <= screen < plan.downloads.size and any each in plan.downloads[screen] { each == number }
+}
+
 pub fn Replay.of(plan: Plan) -> Replay {
-  claim result.bytes == bytes_fetched(plan, plan.app.visits)
+  claim result.is_of(plan)
 
   by_screen = List.filled(plan.downloads.size, 0)
   var replay = Replay { bytes: 0, requests: 0, bytes_by_screen: by_screen }
-  for visit in plan.app.visits { replay.add_visit(plan, visit) }
+  for at, visit in plan.app.visits {
+    invariant replay.bytes == bytes_fetched(plan, plan.app.visits[..at])
+    invariant replay.requests == requests_made(plan, plan.app.visits[..at])
+    invariant replay.bytes_by_screen.sum() == replay.bytes
+    invariant replay.bytes_by_screen.size == plan.downloads.size
+    invariant every screen, bytes in replay.bytes_by_screen {
+      bytes == bytes_fetched_on(plan, plan.app.visits[..at], screen)
+    }
+
+    replay.add_visit(plan, visit)
+  }
+
   replay
 }
 
 fn Replay.add_visit(edit self, plan: Plan, visit: Visit) {
   claim @bytes == old @bytes + bytes_for_visit(plan, visit, plan.bundles.size)
+  claim @requests == old @requests + requests_for_visit(plan, visit, plan.bundles.size)
+  claim @bytes_by_screen.sum() - @bytes == (old @bytes_by_screen).sum() - old @bytes
+  claim @bytes_by_screen.size == (old @bytes_by_screen).size
+  claim every screen, bytes in @bytes_by_screen {
+    bytes
+      == (old @bytes_by_screen)[screen] + bytes_on_screen(plan, visit, screen, plan.bundles.size)
+  }
 
   for number, fetcher in first_fetchers(plan, visit.screens) {
+    invariant @bytes == old @bytes + bytes_for_visit(plan, visit, number)
+    invariant @requests == old @requests + requests_for_visit(plan, visit, number)
+    invariant @bytes_by_screen.sum() - @bytes == (old @bytes_by_screen).sum() - old @bytes
+    invariant @bytes_by_screen.size == (old @bytes_by_screen).size
+    invariant every at, bytes in @bytes_by_screen {
+      bytes == (old @bytes_by_screen)[at] + bytes_on_screen(plan, visit, at, number)
+    }
+
     screen = fetcher else continue
     bytes = visit.count * plan.bundles[number].bytes
     @bytes += bytes
@@ -51,16 +122,38 @@ fn Replay.add_visit(edit self, plan: Plan, visit: Visit) {
 // Returns, for each bundle, the first of the opened screens that fetches it.
 fn first_fetchers(plan: Plan, opened: [Size]) -> List<Size?> {
   claim result.size == plan.bundles.size
-  claim every number, fetcher in result {
-    (fetcher is not none) == is_fetched(plan, opened, number)
-  }
+  claim every number, fetcher in result { is_first_fetcher(plan, opened, fetcher, number) }
 
   var fetchers = List<Size?>.filled(plan.bundles.size, none)
-  for screen in opened {
-    for number in plan.downloads[screen] {
+  for step, screen in opened {
+    invariant every number, fetcher in fetchers {
+      is_first_fetcher(plan, opened[..step], fetcher, number)
+    }
+
+    spec before = fetchers
+    for at, number in plan.downloads[screen] {
+      invariant fetchers.size == before.size
+      invariant every bundle, fetcher in fetchers {
+        fetcher
+          == if before[bundle] is none
+              and any each in plan.downloads[screen][..at] { each == bundle } {
+                some(screen)
+              } else {
+                before[bundle]
+              }
+      }
+
       if fetchers[number] is none { fetchers[number] = screen }
     }
   }
 
   fetchers
+}
+
+spec fn is_first_fetcher(plan: Plan, opened: [Size], fetcher: Size?, number: Int) -> Bool {
+  if fetcher is some(screen) {
+    is_first_to_fetch(plan, opened, screen, number)
+  } else {
+    not is_fetched(plan, opened, number)
+  }
 }
