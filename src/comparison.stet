@@ -3,7 +3,7 @@ import ./app { App }
 import ./grouping { is_grouped_by_users, keeps_groups }
 import ./merging
 import ./old_bundler { Group, OldBundler }
-import ./plan { BadProposal, Plan }
+import ./plan { BadProposal, Plan, groups_alike }
 import ./replay { Replay, bytes_fetched }
 
 // A plan that could ship, and its replay.
@@ -30,6 +30,18 @@ pub type Comparison { pub readonly old_way: Candidate, pub readonly new_way: Can
 pub fn Comparison.run(app: App) -> Comparison {
   claim if succeeds { identical(result.old_way.plan.app, app) }
 
+  // The two plans aren't mixed up, and both start from the first grouping.
+  claim if succeeds {
+    any old_plan(_) returned plan { identical(result.old_way.plan, plan) }
+  }
+
+  claim if succeeds {
+    any new_plan(_, _) returned plan { identical(result.new_way.plan, plan) }
+  }
+
+  claim before old_plan(start) { is_grouped_by_users(start) }
+  claim before new_plan(start, _) { is_grouped_by_users(start) }
+
   groups = first_grouping(app)
   old_way = Candidate.new(old_plan(groups))
   new_way = Candidate.new(new_plan(groups, old_way.replay.bytes))
@@ -50,6 +62,14 @@ fn old_plan(take groups: Plan) -> Plan {
   proved require keeps_groups(groups)
   claim if succeeds {
     identical(result.app, old groups.app) and keeps_groups(result)
+  }
+
+  // It has just the merges that the Rust module chose.
+  claim if succeeds {
+    any OldBundler.merge_smallest(_, _, _) returned labels {
+      labels.size == (old groups).bundles.size
+        and groups_alike(result.bundle_of, (old groups).bundle_of.map(number => labels[number]))
+    }
   }
 
   sizes = groups.bundles.map(bundle => Group { bytes: bundle.bytes, is_public: bundle.is_public })

@@ -2,7 +2,7 @@
 import json { Json }
 import ./comparison { Comparison }
 import ./plan { Plan }
-import ./replay { Replay }
+import ./replay { Replay, bytes_fetched, bytes_fetched_on, requests_made }
 
 pub data Manifest {
   plan: Verdict,
@@ -45,15 +45,38 @@ spec fn lists_screens(entries: [ScreenEntry], plan: Plan) -> Bool {
   entries.size == plan.app.screens.size and every at, screen in plan.app.screens {
     entries[at].name == screen.name
       and entries[at].bundles == plan.downloads[at]
+      and entries[at].needed_bytes == screen.needs.sum(needed => plan.app.modules[needed].bytes)
       and entries[at].fetched_bytes == plan.downloads[at].sum(number => plan.bundles[number].bytes)
   }
+}
+
+// Each of the replay's figures is right, and stands under the name of its own plan.
+pub spec fn reports_replays(manifest: Manifest, old_plan: Plan, new_plan: Plan) -> Bool {
+  reports(
+    manifest.replay.old_plan,
+    manifest.screens.map(each => each.replayed_bytes.old_plan),
+    old_plan,
+  )
+    and reports(
+      manifest.replay.new_plan,
+      manifest.screens.map(each => each.replayed_bytes.new_plan),
+      new_plan,
+    )
+}
+
+spec fn reports(total: Totals, by_screen: [Int], plan: Plan) -> Bool {
+  total.bytes == bytes_fetched(plan, plan.app.visits)
+    and total.requests == requests_made(plan, plan.app.visits)
+    and by_screen.sum() == total.bytes
+    and every screen, bytes in by_screen {
+      bytes == bytes_fetched_on(plan, plan.app.visits, screen)
+    }
 }
 
 pub fn Manifest.new(comparison: Comparison) -> Manifest {
   claim describes(result, comparison.shipped())
   claim (result.plan is :new_rejected) == comparison.rejects_new_plan()
-  claim result.replay.old_plan.bytes == comparison.old_way.replay.bytes
-  claim result.replay.new_plan.bytes == comparison.new_way.replay.bytes
+  claim reports_replays(result, comparison.old_way.plan, comparison.new_way.plan)
 
   old_replay = comparison.old_way.replay
   new_replay = comparison.new_way.replay
@@ -80,7 +103,11 @@ fn bundle_entries(plan: Plan) -> List<BundleEntry> {
 }
 
 fn screen_entries(plan: Plan, old_replay: Replay, new_replay: Replay) -> List<ScreenEntry> {
+  require old_replay.bytes_by_screen.size == plan.app.screens.size
+  require new_replay.bytes_by_screen.size == plan.app.screens.size
   claim lists_screens(result, plan)
+  claim result.map(each => each.replayed_bytes.old_plan) == old_replay.bytes_by_screen
+  claim result.map(each => each.replayed_bytes.new_plan) == new_replay.bytes_by_screen
 
   var entries = List<ScreenEntry>()
   for at, screen in plan.app.screens {
