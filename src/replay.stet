@@ -22,7 +22,7 @@ pub spec fn bytes_fetched(plan: Plan, visits: [Visit]) -> Int {
 }
 
 // Counts each bundle before `end` once for each visitor, if one of the visit's screens fetches it.
-spec fn bytes_for_visit(plan: Plan, visit: Visit, end: Int) -> Int {
+pub spec fn bytes_for_visit(plan: Plan, visit: Visit, end: Int) -> Int {
   range_list(0, end).sum(number => {
     if 0 <= number < plan.bundles.size and is_fetched(plan, visit.screens, number) {
       visit.count * plan.bundles[number].bytes
@@ -64,7 +64,7 @@ spec fn is_first_to_fetch(plan: Plan, opened: [Size], screen: Int, number: Int) 
   }
 }
 
-spec fn is_fetched(plan: Plan, opened: [Size], number: Int) -> Bool {
+pub spec fn is_fetched(plan: Plan, opened: [Size], number: Int) -> Bool {
   any screen in opened { fetches(plan, screen, number) }
 }
 

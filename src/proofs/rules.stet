@@ -1,0 +1,151 @@
+// Carries each of a plan's rules over from positions to names.
+part of rules
+
+spec fn is_manifest_of(manifest: Manifest, plan: Plan, description: Description) -> Bool {
+  plan.app.matches(description) and describes(manifest, plan)
+}
+
+proof fn listed_by_name(manifest: Manifest, plan: Plan, description: Description) {
+  require is_manifest_of(manifest, plan, description)
+  claim every id, bundle in manifest.bundles {
+    every at, each in description.modules {
+      bundle.modules.has(each.name) == (plan.bundle_of[at] == id)
+    }
+  }
+
+  counted_by_name(manifest, plan, description)
+}
+
+proof fn counted_by_name(manifest: Manifest, plan: Plan, description: Description) {
+  require is_manifest_of(manifest, plan, description)
+  claim every id, bundle in manifest.bundles {
+    every at, each in description.modules {
+      bundle.modules.count(name => name == each.name)
+        == if plan.bundle_of[at] == id { 1 } else { 0 }
+    }
+  }
+
+  prove every id, bundle in manifest.bundles {
+    every at, each in description.modules {
+      bundle.modules.count(name => name == each.name)
+        == plan.bundles[id].modules.count(member => member == at)
+    }
+  } by {
+    same_count(bundle.modules, plan.bundles[id].modules, each.name, at)
+  }
+}
+
+proof fn same_count(names: [Text], members: [Size], wanted: Text, at: Int) {
+  require names.size == members.size
+  require every i, name in names { (name == wanted) == (members[i] == at) }
+  claim names.count(name => name == wanted) == members.count(member => member == at)
+}
+
+proof fn needed_by_name(app: App, description: Description) {
+  require app.matches(description)
+  claim every at, screen in description.screens {
+    every needed, each in description.modules {
+      screen.modules.has(each.name) == any listed in app.screens[at].needs { listed == needed }
+    }
+  }
+}
+
+proof fn nothing_is_missing(manifest: Manifest, plan: Plan, description: Description) {
+  require is_manifest_of(manifest, plan, description)
+  claim nothing_missing(manifest, description)
+
+  listed_by_name(manifest, plan, description)
+  prove every at, screen in plan.app.screens {
+    every needed in screen.needs {
+      fetches(manifest, at, plan.bundle_of[needed])
+        and manifest.bundles[plan.bundle_of[needed]].modules.has(description.modules[needed].name)
+    }
+  }
+}
+
+proof fn nothing_is_extra(manifest: Manifest, plan: Plan, description: Description) {
+  require is_manifest_of(manifest, plan, description)
+  claim nothing_extra(manifest, description)
+
+  listed_by_name(manifest, plan, description)
+  needed_by_name(plan.app, description)
+  prove every at, screen in plan.app.screens {
+    every id, bundle in manifest.bundles {
+      if fetches(manifest, at, id) {
+        any needed in screen.needs {
+          bundle.modules.has(description.modules[needed].name)
+            and description.screens[at].modules.has(description.modules[needed].name)
+        }
+      }
+    }
+  }
+}
+
+proof fn each_has_one_home(manifest: Manifest, plan: Plan, description: Description) {
+  require is_manifest_of(manifest, plan, description)
+  claim one_home(manifest, description)
+
+  counted_by_name(manifest, plan, description)
+  prove every at, each in description.modules {
+    manifest.bundles.sum(bundle => bundle.modules.count(name => name == each.name)) == 1
+  } by {
+    sum_differs_at(
+      manifest.bundles,
+      plan.bundle_of[at],
+      bundle => bundle.modules.count(name => name == each.name),
+      _ => 0,
+    )
+  }
+}
+
+proof fn nothing_is_exposed(manifest: Manifest, plan: Plan, description: Description) {
+  require is_manifest_of(manifest, plan, description)
+  claim nothing_exposed(manifest, description)
+
+  listed_by_name(manifest, plan, description)
+  needed_by_name(plan.app, description)
+  prove every at, each in description.modules {
+    has_public_user(plan.app.screens, at) == description.is_public(each.name)
+  }
+}
+
+proof fn visits_fetch_the_same(manifest: Manifest, plan: Plan, description: Description) {
+  require is_manifest_of(manifest, plan, description)
+  claim description.visits.sum(visit => visit_bytes(manifest, visit))
+    == bytes_fetched(plan, plan.app.visits)
+
+  prove every at, visit in description.visits {
+    visit_bytes(manifest, visit) == bytes_for_visit(plan, plan.app.visits[at], plan.bundles.size)
+  } by {
+    prove every screen, entry in manifest.screens {
+      visit.screens.has(entry.name)
+        == any opened in plan.app.visits[at].screens { opened == screen }
+    }
+
+    prove every id in 0..plan.bundles.size {
+      is_opened(manifest, visit, id) == is_fetched(plan, plan.app.visits[at].screens, id)
+    }
+  }
+
+  prove every n in 0..=description.visits.size {
+    description.visits[..n].sum(visit => visit_bytes(manifest, visit))
+      == bytes_fetched(plan, plan.app.visits[..n])
+  }
+}
+
+proof fn groups_are_kept(manifest: Manifest, plan: Plan, description: Description) {
+  require is_manifest_of(manifest, plan, description), keeps_groups(plan)
+  claim groups_stay_together(manifest, description)
+
+  listed_by_name(manifest, plan, description)
+  needed_by_name(plan.app, description)
+  prove every a, this in description.modules {
+    every b, that in description.modules {
+      if every screen in description.screens {
+        screen.modules.has(this.name) == screen.modules.has(that.name)
+      } {
+        have_same_users(plan.app.screens, a, b) and plan.bundle_of[a] == plan.bundle_of[b]
+      }
+    }
+  }
+}

@@ -1,0 +1,139 @@
+// The rules of NOTES.md, as someone who has only the description and the manifest would check them.
+// They go by names, so they don't depend on how names are resolved or how a plan is kept.
+part proofs/rules
+
+import ./app { App, Description, VisitDescription, has_public_user }
+import ./comparison { Comparison }
+import ./manifest { Manifest, describes, reports_replays }
+import ./grouping { have_same_users, keeps_groups }
+import ./plan { Plan }
+import ./replay { bytes_fetched, bytes_for_visit, is_fetched }
+
+pub spec fn keeps_rules(manifest: Manifest, description: Description) -> Bool {
+  is_well_formed(manifest, description)
+    and nothing_missing(manifest, description)
+    and nothing_extra(manifest, description)
+    and one_home(manifest, description)
+    and nothing_exposed(manifest, description)
+    and no_more_bytes(manifest, description)
+    and within_limit(manifest, description)
+    and groups_stay_together(manifest, description)
+}
+
+// The screens are the description's, in its order, and a bundle's id is its position.
+spec fn is_well_formed(manifest: Manifest, description: Description) -> Bool {
+  manifest.screens.size == description.screens.size
+    and (every at, entry in manifest.screens {
+      entry.name == description.screens[at].name
+        and every id in entry.bundles { id < manifest.bundles.size }
+    })
+    and every id, bundle in manifest.bundles { bundle.id == id }
+}
+
+// Whether the screen at this position fetches the bundle with this id.
+spec fn fetches(manifest: Manifest, at: Int, id: Int) -> Bool {
+  0 <= at < manifest.screens.size and any each in manifest.screens[at].bundles { each == id }
+}
+
+// Rule 1. Every screen receives all the modules that it needs.
+spec fn nothing_missing(manifest: Manifest, description: Description) -> Bool {
+  every at, screen in description.screens {
+    every name in screen.modules {
+      any id, bundle in manifest.bundles { fetches(manifest, at, id) and bundle.modules.has(name) }
+    }
+  }
+}
+
+// A screen fetches only bundles that hold a module that it needs, each once.
+spec fn nothing_extra(manifest: Manifest, description: Description) -> Bool {
+  (every entry in manifest.screens { entry.bundles.all_distinct(id => id) })
+    and every at, screen in description.screens {
+      every id, bundle in manifest.bundles {
+        if fetches(manifest, at, id) {
+          any name in screen.modules { bundle.modules.has(name) }
+        }
+      }
+    }
+}
+
+// Rule 2. Each module's name appears once in all the bundles, and no other name does.
+spec fn one_home(manifest: Manifest, description: Description) -> Bool {
+  (every each in description.modules {
+    manifest.bundles.sum(bundle => bundle.modules.count(name => name == each.name)) == 1
+  })
+    and every bundle in manifest.bundles {
+      every name in bundle.modules {
+        any each in description.modules { each.name == name }
+      }
+    }
+}
+
+// Rule 3. Administrator-only code never enters a public bundle, and no public screen downloads it.
+spec fn nothing_exposed(manifest: Manifest, description: Description) -> Bool {
+  (every bundle in manifest.bundles {
+    every each in description.modules {
+      if bundle.public and bundle.modules.has(each.name) {
+        description.is_public(each.name) and not each.admin_only
+      }
+    }
+  })
+    and every at, screen in description.screens {
+      every id, bundle in manifest.bundles {
+        if fetches(manifest, at, id) { screen.admin or bundle.public }
+      }
+    }
+}
+
+// Rule 4. The visits fetch no more bytes from these bundles than they did under the old plan.
+spec fn no_more_bytes(manifest: Manifest, description: Description) -> Bool {
+  description.visits.sum(visit => visit_bytes(manifest, visit)) <= manifest.replay.old_plan.bytes
+}
+
+spec fn visit_bytes(manifest: Manifest, visit: VisitDescription) -> Int {
+  range_list(0, manifest.bundles.size).sum(id => {
+    if 0 <= id < manifest.bundles.size and is_opened(manifest, visit, id) {
+      visit.count * manifest.bundles[id].bytes
+    } else {
+      0
+    }
+  })
+}
+
+spec fn is_opened(manifest: Manifest, visit: VisitDescription, id: Int) -> Bool {
+  any at, entry in manifest.screens { visit.screens.has(entry.name) and fetches(manifest, at, id) }
+}
+
+// Rule 5. No screen needs more requests than the limit.
+spec fn within_limit(manifest: Manifest, description: Description) -> Bool {
+  every entry in manifest.screens { entry.bundles.size <= description.request_limit }
+}
+
+// Rule 6. Modules that the same screens need are in the same bundle.
+spec fn groups_stay_together(manifest: Manifest, description: Description) -> Bool {
+  every a in description.modules {
+    every b in description.modules {
+      if every screen in description.screens {
+        screen.modules.has(a.name) == screen.modules.has(b.name)
+      } {
+        every bundle in manifest.bundles {
+          bundle.modules.has(a.name) == bundle.modules.has(b.name)
+        }
+      }
+    }
+  }
+}
+
+pub proof fn rules_are_kept(description: Description, comparison: Comparison, manifest: Manifest) {
+  require comparison.old_way.plan.app.matches(description)
+  require describes(manifest, comparison.shipped())
+  require reports_replays(manifest, comparison.old_way.plan, comparison.new_way.plan)
+  claim keeps_rules(manifest, description)
+
+  plan = comparison.shipped()
+  nothing_is_missing(manifest, plan, description)
+  nothing_is_extra(manifest, plan, description)
+  each_has_one_home(manifest, plan, description)
+  nothing_is_exposed(manifest, plan, description)
+  visits_fetch_the_same(manifest, plan, description)
+  groups_are_kept(manifest, plan, description)
+}
