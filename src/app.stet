@@ -164,7 +164,15 @@ pub Problem is Shown {
   }
 }
 
-pub fn App.read(source: [u8]) -> App { App.new(json.decode_strict<Description>(source)) }
+pub fn App.read(source: [u8]) -> App {
+  claim if json.decode_strict<Description>(source) returns description {
+    succeeds == description.is_valid() and if succeeds { result.matches(description) }
+  } else {
+    fails
+  }
+
+  App.new(json.decode_strict<Description>(source))
+}
 
 pub fn App.new(description: Description) -> App {
   claim succeeds == description.is_valid()

@@ -4,9 +4,10 @@
 import cli
 import io
 import json
-import ./app { App }
+import ./app { App, Description }
 import ./comparison { Comparison }
 import ./manifest { Manifest }
+import ./rules { keeps_rules, rules_are_kept }
 
 // Regroups a web application's modules into shared downloads, and prints a manifest as JSON.
 data Options {
@@ -25,13 +26,39 @@ fn read_app(file: cli.FileOrDash?) -> App {
   App.read(source) catch e { fail Failure { exit_code: 1, message: "{e}" } }
 }
 
+fn as_json(manifest: Manifest) -> Text {
+  claim json.try_decode<Manifest>(result) == manifest
+
+  "{json.pretty(json.encode(manifest))}\n"
+}
+
 fn run(options: Options) {
+  // All that's printed is one manifest, which is for the description that was read and keeps the
+  // rules. Manifest.new's claims say that its figures are right.
+  claim if succeeds {
+    any io.Reader.read_all(_) returned source {
+      json.decode_strict<Description>(source) returns description
+        and any Manifest.new(compared) returned manifest {
+          compared.old_way.plan.app.matches(description)
+            and keeps_rules(manifest, description)
+            and io.printed() == as_json(manifest).bytes
+        }
+    }
+  }
+
   app = read_app(options.file)
   comparison = Comparison.run(app) catch e {
     fail Failure { exit_code: 4, message: "this is a bug: a bundler's proposal {e.message}" }
   }
 
-  io.write_stdout("{json.pretty(json.encode(Manifest.new(comparison)))}\n") catch e {
+  manifest = Manifest.new(comparison)
+  prove every description: Description {
+    if app.matches(description) { keeps_rules(manifest, description) }
+  } by {
+    rules_are_kept(description, comparison, manifest)
+  }
+
+  io.write_stdout(as_json(manifest)) catch e {
     fail Failure { exit_code: 3, message: "the manifest is incomplete: {e}" }
   }
 
