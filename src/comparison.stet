@@ -64,7 +64,16 @@ fn old_plan(take groups: Plan) -> Plan {
     identical(result.app, old groups.app) and keeps_groups(result)
   }
 
-  // It has just the merges that the Rust module chose.
+  // The Rust module is told the real groups and the real limit, and the plan has just its merges.
+  claim before OldBundler.merge_smallest(told, downloads, limit) {
+    limit == (old groups).app.request_limit
+      and downloads == (old groups).downloads
+      and told.size == (old groups).bundles.size
+      and every number, bundle in (old groups).bundles {
+        told[number].bytes == bundle.bytes and told[number].is_public == bundle.is_public
+      }
+  }
+
   claim if succeeds {
     any OldBundler.merge_smallest(_, _, _) returned labels {
       labels.size == (old groups).bundles.size
