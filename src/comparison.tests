@@ -1,4 +1,4 @@
-import ./samples { random_app, sketch }
+import ./samples { Shape, random_app, sketch }
 
 fn dashboard(limit: Int = 2) -> App {
   screens = "all:map,chart,table trip:map stats:chart,table sheet:table"
@@ -30,7 +30,7 @@ test "the new plan is rejected if it fetches one byte more" {
 }
 
 test "both plans keep the first grouping, and neither is ever refused" (seed: u32) {
-  app = random_app(seed)
+  app = random_app(seed, each(Shape.all))
   comparison = Comparison.run(app)
   for a in 0..app.modules.size {
     for b in 0..a {
@@ -51,7 +51,7 @@ test "bytes that the new plan saves can pay for fewer requests" {
 }
 
 test "saving requests never causes a rejection" (seed: u32) {
-  app = random_app(seed)
+  app = random_app(seed, each(Shape.all))
   groups = Plan.new(app, OldBundler.group(app.modules.size, app.screens.map(each => each.needs)))
   fitted_bytes = Replay.of(groups.merged(merging.meet_limit(groups))).bytes
   comparison = Comparison.run(app)

@@ -1,5 +1,5 @@
 import ./app { App, Visit }
-import ./samples { random_app, sketch }
+import ./samples { Shape, random_app, sketch }
 
 fn one_bundle_each(app: App) -> Plan {
   Plan.new(app, List.filled_by(app.modules.size, at => Size(at)))
@@ -116,7 +116,7 @@ fn Model.bundle_of(self) -> List<Size> {
 }
 
 test "meeting the limit agrees with a slow model" (seed: u32) {
-  app = random_app(seed)
+  app = random_app(seed, each(Shape.all))
   var model = Model.new(app)
   loop {
     (later, earlier) = model.cheapest((a, b) => {
@@ -132,8 +132,8 @@ test "meeting the limit agrees with a slow model" (seed: u32) {
 }
 
 test "saving requests agrees with a slow model" (seed: u32) {
-  app = random_app(seed)
-  for spare_bytes in [-1, 0, 30, 1000, 1_000_000] {
+  app = random_app(seed, each(Shape.all))
+  for spare_bytes in [-1, 0, 30, 1000, 1_000_000, 1 << 56, Int.max_value()] {
     var model = Model.new(app), left = spare_bytes
     loop {
       (later, earlier) = model.cheapest((a, b) => {

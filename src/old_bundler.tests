@@ -58,7 +58,8 @@ test "merging agrees with a slow model" (
   screens: List<List<Few>>,
   limit: Few,
 ) {
-  groups = drawn.map(((bytes, is_public)) => Group { bytes, is_public })
+  unit = each(1, Int.max_value() / 30)  // Six of the largest groups just fit in an Int.
+  groups = drawn.map(((units, is_public)) => Group { bytes: units * unit, is_public })
   downloads = screens.map(screen => screen.map(group => Size(group)))
   expect OldBundler.merge_smallest(groups, downloads, limit)
     == merge_slowly(groups, downloads, limit)

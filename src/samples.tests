@@ -6,7 +6,11 @@ import ./app { App, Description, Module, ScreenDescription, VisitDescription }
 // "home:core !staff:core,bans" for the screens, where ! marks an administrator's, and
 // "9:home,staff" for the visits.
 pub fn sketch(modules: Str, screens: Str, visits: Str = "", limit: Int = 9, cost: Int = 0) -> App {
-  App.new(Description {
+  App.new(describe(modules, screens, visits, limit, cost))
+}
+
+fn describe(modules: Str, screens: Str, visits: Str, limit: Int, cost: Int) -> Description {
+  Description {
     request_limit: limit,
     request_cost: cost,
     modules: entries(modules).map(((name, bytes)) => Module { name, bytes: number(bytes) }),
@@ -17,7 +21,7 @@ pub fn sketch(modules: Str, screens: Str, visits: Str = "", limit: Int = 9, cost
     }),
     visits: entries(visits)
       .map(((count, opened)) => VisitDescription { screens: names(opened), count: number(count) }),
-  })
+  }
 }
 
 fn entries(list: Str) -> List<(Text, Text)> {
@@ -30,9 +34,16 @@ fn entries(list: Str) -> List<(Text, Text)> {
 fn names(list: Str) -> List<Text> { list.replace(",", " ").words().map(name => "{name}") }
 fn number(digits: Str) -> Int { digits.to_int() else panic("not a number") }
 
-// A small application with up to 12 modules and 6 screens, of which the last two are an
+pub type Shape =
+  | small
+  // Screens that need nothing come between the others, so a set of screens takes several words.
+  | wide
+  // The sizes, counts and cost are scaled up, to nearly the largest totals that are allowed.
+  | heavy
+
+// An application with up to 12 modules and 6 screens, of which the last two are an
 // administrator's. Sizes and counts come from short lists, so that there are zeros and ties.
-pub fn random_app(seed: u32) -> App {
+pub fn random_app(seed: u32, shape: Shape) -> App {
   var rng = random.new(seed)
   module_count = rng.below(13)
   screen_count = 1 + rng.below(6)
@@ -47,6 +58,10 @@ pub fn random_app(seed: u32) -> App {
       is_allowed = at >= 4 or needed % 3 != 0
       if is_allowed and rng.below(2) == 0 { screens.add("{needed},") }
     }
+
+    if shape is :wide {
+      for blank in 1..32 { screens.add(" {at}-{blank}") }
+    }
   }
 
   for _ in 0..rng.below(7) {
@@ -56,5 +71,18 @@ pub fn random_app(seed: u32) -> App {
 
   lowest_limit = if screen_count > 4 { 2 } else { 1 }
   limit = lowest_limit + rng.below(4)
-  sketch(modules, screens, visits, limit, [0, 5, 100, 5000][rng.below(4)])
+  description = describe(modules, screens, visits, limit, [0, 5, 100, 5000][rng.below(4)])
+  App.new(if shape is :heavy { scaled_up(description, 3.pow(rng.below(20))) } else { description })
+}
+
+fn scaled_up(take small: Description, count_factor: Int) -> Description {
+  var heavy = small
+  for edit visit in heavy.visits { visit.count *= count_factor }
+  visitors = heavy.visits.sum(visit => visit.count) + heavy.screens.size
+  one_visit =
+    heavy.modules.sum(each => each.bytes) + max(heavy.modules.size, 1) * heavy.request_cost
+  factor = (Int.max_value() / visitors - heavy.modules.size) / max(one_visit, 1)
+  for edit each in heavy.modules { each.bytes *= factor }
+  heavy.request_cost *= factor
+  heavy
 }
