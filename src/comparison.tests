@@ -50,6 +50,18 @@ test "bytes that the new plan saves can pay for fewer requests" {
   expect comparison.shipped().bundle_of == [0, 1, 1, 2, 2]
 }
 
+// Meeting the limit takes 2,980 bytes fewer than the old plan does, and merging cart with pay
+// wastes pay's bytes once.
+test "every spare byte can be spent on requests, and no more" {
+  pay = each(2980, 2981)
+  modules = "map:10 chart:20 table:500 cart:5 pay:{pay}"
+  screens = "all:map,chart,table trip:map stats:chart,table sheet:table one:cart two:pay"
+  app = sketch(modules, screens, "100:trip 100:stats 1:sheet 9:one,two 1:one", limit: 2, cost: 999)
+  comparison = Comparison.run(app)
+  expect not comparison.rejects_new_plan()
+  expect comparison.shipped().bundle_of[3..] == if pay == 2980 { [2, 2] } else { [2, 3] }
+}
+
 test "saving requests never causes a rejection" (seed: u32) {
   app = random_app(seed, each(Shape.all))
   groups = Plan.new(app, OldBundler.group(app.modules.size, app.screens.map(each => each.needs)))

@@ -39,6 +39,9 @@ test "a rejected plan is reported, and the old one is printed" with scenarios {
     expect run.stderr == "regroup: kept the old plan, since the new one fetches 1 byte more\n"
     manifest = json.decode_strict<Manifest>(run.stdout)
     expect manifest.plan == :new_rejected and manifest.bundles[0].modules == ["x", "y"]
+
+    expect run_command("", input: input.replace(`["a"]`, `["a"],"count":7`)).stderr
+      == "regroup: kept the old plan, since the new one fetches 7 bytes more\n"
   })
 }
 

@@ -44,6 +44,11 @@ test "a merge is made if its requests are worth more than its waste" {
   expect thrifty(checkout(cost: 10), 1000) == [0, 1]
 }
 
+test "the dearest request that's allowed doesn't overflow a price" {
+  // There are 12 visitors and 2 screens, and the 2 modules weigh 59 bytes.
+  expect thrifty(checkout(cost: (Int.max_value() / 14 - 59) / 2), 1000) == [0, 0]
+}
+
 test "a merge isn't made without the bytes to spare" {
   expect thrifty(checkout(cost: 999), 100) == [0, 0]
   expect thrifty(checkout(cost: 999), each(99, 0, -1)) == [0, 1]

@@ -74,10 +74,19 @@ def check(app):
         assert bundle["bytes"] == sum(sizes[name] for name in bundle["modules"])
         assert all((name in public) == bundle["public"] for name in bundle["modules"])
 
+    home = {name: number for number, bundle in bundles.items() for name in bundle["modules"]}
+    users, home_of_group = {name: set() for name in sizes}, {}
+    for screen in app["screens"]:
+        for name in screen["modules"]:
+            users[name].add(screen["name"])
+    for name, group in users.items():
+        assert home_of_group.setdefault(frozenset(group), home[name]) == home[name]
+
     for screen in app["screens"]:
         entry = screens[screen["name"]]
         received = {name for number in entry["bundles"] for name in bundles[number]["modules"]}
         assert received >= set(screen["modules"])
+        assert entry["bundles"] == sorted({home[name] for name in screen["modules"]})
         assert screen["admin"] or received <= public
         assert len(entry["bundles"]) <= app["request_limit"]
         assert entry["fetched_bytes"] == sum(sizes[name] for name in received)
