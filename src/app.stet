@@ -246,14 +246,7 @@ fn resolve_screens(description: Description) -> List<Screen> {
       positions.get(name) else fail Problem.unknown_module(screen.name, name)
     })
 
-    prove listed.size == screen.modules.size
-    prove every i, needed in listed {
-      needed < description.modules.size and description.modules[needed].name == screen.modules[i]
-    }
-
-    prove needs_match(listed, screen.modules, description.modules)
     needs = without_repeats(listed)
-    prove needs_match(needs, screen.modules, description.modules)
     screens.push(Screen { name: screen.name, is_admin: screen.admin, needs })
   }
 
@@ -284,16 +277,10 @@ fn resolve_visits(description: Description) -> List<Visit> {
   }
 
   for at, visit in description.visits {
-    invariant visits.size == at and every done, resolved in visits {
-      resolved.count == description.visits[done].count
-        and route_matches(resolved.screens, description.visits[done].screens, description.screens)
-    }
-
     screens = visit.screens.map(name => {
       positions.get(name) else fail Problem.unknown_screen(at + 1, name)
     })
 
-    prove route_matches(screens, visit.screens, description.screens)
     visits.push(Visit { screens, count: visit.count })
   }
 

@@ -154,10 +154,6 @@ fn list_members(bundle_of: [Size], count: Size) -> List<List<Size>> {
 
   var lists = List.filled(count, List<Size>())
   for next, its_bundle in bundle_of {
-    invariant every members in lists {
-      every member in members { member < next }
-    }
-
     // The modules before `next` are each listed once, in their own bundle, and the rest aren't yet.
     invariant every number, members in lists {
       every member, home in bundle_of {

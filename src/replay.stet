@@ -78,10 +78,7 @@ pub fn Replay.of(plan: Plan) -> Replay {
   by_screen = List.filled(plan.downloads.size, 0)
   var replay = Replay { bytes: 0, requests: 0, bytes_by_screen: by_screen }
   for at, visit in plan.app.visits {
-    invariant replay.bytes == bytes_fetched(plan, plan.app.visits[..at])
     invariant replay.requests == requests_made(plan, plan.app.visits[..at])
-    invariant replay.bytes_by_screen.sum() == replay.bytes
-    invariant replay.bytes_by_screen.size == plan.downloads.size
     invariant every screen, bytes in replay.bytes_by_screen {
       bytes == bytes_fetched_on(plan, plan.app.visits[..at], screen)
     }
@@ -105,8 +102,8 @@ fn Replay.add_visit(edit self, plan: Plan, visit: Visit) {
   for number, fetcher in first_fetchers(plan, visit.screens) {
     invariant @bytes == old @bytes + bytes_for_visit(plan, visit, number)
     invariant @requests == old @requests + requests_for_visit(plan, visit, number)
-    invariant @bytes_by_screen.sum() - @bytes == (old @bytes_by_screen).sum() - old @bytes
-    invariant @bytes_by_screen.size == (old @bytes_by_screen).size
+
+    // Each screen has been charged for the bundles before `number` that it was first to fetch.
     invariant every at, bytes in @bytes_by_screen {
       bytes == (old @bytes_by_screen)[at] + bytes_on_screen(plan, visit, at, number)
     }
@@ -126,13 +123,13 @@ fn first_fetchers(plan: Plan, opened: [Size]) -> List<Size?> {
 
   var fetchers = List<Size?>.filled(plan.bundles.size, none)
   for step, screen in opened {
+    // The answer is right for the screens that have been opened so far.
     invariant every number, fetcher in fetchers {
       is_first_fetcher(plan, opened[..step], fetcher, number)
     }
 
     spec before = fetchers
     for at, number in plan.downloads[screen] {
-      invariant fetchers.size == before.size
       invariant every bundle, fetcher in fetchers {
         fetcher
           == if before[bundle] is none

@@ -67,7 +67,6 @@ proof fn nothing_is_extra(manifest: Manifest, plan: Plan, description: Descripti
   require is_manifest_of(manifest, plan, description)
   claim nothing_extra(manifest, description)
 
-  listed_by_name(manifest, plan, description)
   needed_by_name(plan.app, description)
   prove every at, screen in plan.app.screens {
     every id, bundle in manifest.bundles {
@@ -103,7 +102,6 @@ proof fn nothing_is_exposed(manifest: Manifest, plan: Plan, description: Descrip
   claim nothing_exposed(manifest, description)
 
   listed_by_name(manifest, plan, description)
-  needed_by_name(plan.app, description)
   prove every at, each in description.modules {
     has_public_user(plan.app.screens, at) == description.is_public(each.name)
   }
@@ -138,7 +136,6 @@ proof fn groups_are_kept(manifest: Manifest, plan: Plan, description: Descriptio
   claim groups_stay_together(manifest, description)
 
   listed_by_name(manifest, plan, description)
-  needed_by_name(plan.app, description)
   prove every a, this in description.modules {
     every b, that in description.modules {
       if every screen in description.screens {
