@@ -18,10 +18,13 @@ SPEC.md is a short brief, so these were decided without the owner.
 3. Administrator-only code never enters a public bundle, and no public screen downloads it.
 4. The plan that ships never makes the typical visits fetch more bytes than the old plan does.
 5. No screen needs more requests than the limit.
-6. Modules that the first grouping puts together stay together.
+6. The first grouping puts modules together exactly when the same screens need them, and they stay
+   together.
+7. A screen fetches only bundles that hold a module that it needs, each once.
 
 ## Other rules
 - A rejection is also reported on standard error. On a tie in bytes, the new plan ships.
+- A wrong first grouping from the Rust module ends the run with exit code 4, and no manifest.
 - Only the modules' bytes decide a rejection. `request_cost` isn't counted, and the new plan may take
   more requests than the old one.
 - If the old plan wastes nothing, the new one makes only merges that waste nothing, whatever a request

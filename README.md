@@ -52,21 +52,38 @@ On generated applications, 10,000 modules with 300 screens and 10,000 visits too
 three times as many of each took about a minute.
 
 ## What's proved
-These hold for any manifest, whatever the Rust module or the new merging proposes:
-- Every screen receives all the modules that it needs.
-- Each module is listed in exactly one bundle, once.
-- The replay counts each plan's total bytes correctly. The new plan is rejected exactly when its total
-  is higher, so the plan in the manifest never fetches more than the old one.
-- A bundle's `bytes` and a screen's `fetched_bytes` are the sums of what they list.
+Whenever a run succeeds, all that it has printed is one manifest, as JSON that reads back the same,
+for the description that it read. [src/rules.stet](src/rules.stet) states the rules by the names in
+those two. These hold whatever merges the Rust module or the new merging proposes:
+- Every screen receives all the modules that it needs. It fetches only bundles that hold one of them,
+  each once, under either plan.
+- Each module's name is listed once, in exactly one bundle, and no other name is listed.
+- Every figure is right: a bundle's `bytes`, a screen's `needed_bytes`, `fetched_bytes` and
+  `replayed_bytes`, and the replay's `bytes` and `requests`. The replay's figures each stand under
+  their own plan, and a plan's `replayed_bytes` add up to its total.
+- The new plan is rejected exactly when its total bytes are higher, so the plan in the manifest never
+  fetches more than the old one.
+- Neither plan splits a group of the first grouping.
 
-These are checked on every run, and it's proved that no manifest skips the check:
+It's also proved that resolving names drops, adds and changes nothing: not a screen's modules or its
+`admin` flag, and not a visit's screens, their order or its count. A description that has the right
+fields is refused exactly when it has a repeated or unknown name, a public screen that needs a marked
+module, a limit of 1 with a screen that needs both kinds of code, or totals that could overflow.
+
+## What's checked on every run
+It's proved that no manifest skips these checks. If one fails, the command exits with 4.
 - A public bundle holds no module that's marked `admin_only` or that no public screen needs, and a
   public screen fetches only public bundles.
 - No screen is over the request limit.
+- The Rust module's first grouping puts two modules together exactly when the same screens need them.
 
 ## What's only tested
-- Reading the description and resolving its names, and printing the manifest as JSON.
-- That a valid description always gets a manifest, with no overflow and no failed check.
-- The Rust module, and the choice of merges. Each is compared with a slow model.
-- That both plans keep the first grouping.
-- The counts of requests, `needed_bytes` and `replayed_bytes`.
+- That an accepted description always gets a manifest, with no overflow and no failed check. The
+  proofs say nothing about a run that panics.
+- Which merges are chosen, by the Rust module and by the new merging. Each is compared with a slow
+  model, also with totals near the largest. The "old plan" of the proofs is whatever the Rust module
+  makes of the real sizes and limit, so a poor answer from it would make the new plan easier to
+  accept.
+- That saving requests never causes a rejection.
+- The JSON's field names and defaults, the options, the messages and the exit codes.
+- That the same description gives the same manifest, and the order of its bundles.

@@ -12,12 +12,12 @@ import ./replay { bytes_fetched, bytes_for_visit, is_fetched }
 pub spec fn keeps_rules(manifest: Manifest, description: Description) -> Bool {
   is_well_formed(manifest, description)
     and nothing_missing(manifest, description)
-    and nothing_extra(manifest, description)
     and one_home(manifest, description)
     and nothing_exposed(manifest, description)
     and no_more_bytes(manifest, description)
     and within_limit(manifest, description)
     and groups_stay_together(manifest, description)
+    and nothing_extra(manifest, description)
 }
 
 // The screens are the description's, in its order, and a bundle's id is its position.
@@ -42,18 +42,6 @@ spec fn nothing_missing(manifest: Manifest, description: Description) -> Bool {
       any id, bundle in manifest.bundles { fetches(manifest, at, id) and bundle.modules.has(name) }
     }
   }
-}
-
-// A screen fetches only bundles that hold a module that it needs, each once.
-spec fn nothing_extra(manifest: Manifest, description: Description) -> Bool {
-  (every entry in manifest.screens { entry.bundles.all_distinct(id => id) })
-    and every at, screen in description.screens {
-      every id, bundle in manifest.bundles {
-        if fetches(manifest, at, id) {
-          any name in screen.modules { bundle.modules.has(name) }
-        }
-      }
-    }
 }
 
 // Rule 2. Each module's name appears once in all the bundles, and no other name does.
@@ -121,6 +109,18 @@ spec fn groups_stay_together(manifest: Manifest, description: Description) -> Bo
       }
     }
   }
+}
+
+// Rule 7. A screen fetches only bundles that hold a module that it needs, each once.
+spec fn nothing_extra(manifest: Manifest, description: Description) -> Bool {
+  (every entry in manifest.screens { entry.bundles.all_distinct(id => id) })
+    and every at, screen in description.screens {
+      every id, bundle in manifest.bundles {
+        if fetches(manifest, at, id) {
+          any name in screen.modules { bundle.modules.has(name) }
+        }
+      }
+    }
 }
 
 pub proof fn rules_are_kept(description: Description, comparison: Comparison, manifest: Manifest) {
