@@ -39,6 +39,40 @@ def with_empty_modules():
     return describe(modules, 24, visits, request_limit=len(modules))
 
 
+def drawn_app(seed):
+    """Draws each thing that decides which merges are cheap, and how many of them are tied."""
+    rng = random.Random(seed)
+    screens = range(rng.choice([24, 60, 150]))
+
+    def some_screens():
+        return rng.sample(screens, rng.randint(1, len(screens)))
+
+    def run_of_screens():
+        start = rng.choice(screens)
+        return screens[start:rng.randint(start + 1, len(screens))]
+
+    size = rng.choice([
+        lambda: int(rng.lognormvariate(8, 1.5)),
+        lambda: 1000,
+        lambda: rng.randint(0, 3),
+        lambda: rng.choice([0, 5000, rng.randint(1, 50_000)]),
+        lambda: rng.choice([rng.randint(1, 50), rng.randint(50_000, 51_000)]),
+    ])
+    users = rng.choice([some_screens, run_of_screens])
+    modules = [(size(), users()) for _ in range(2000)]
+    modules.sort(key=rng.choice([lambda _: 0, lambda each: each[0], lambda each: -len(each[1])]))
+    visits = rng.choice([
+        [([at], 10**6 // (at + 1)**2) for at in screens],
+        [([at], 100) for at in screens],
+        [(screens[:at + 1], 100) for at in screens],
+        [(rng.sample(screens, rng.randint(1, 5)), rng.randint(1, 100)) for _ in range(100)],
+    ])
+    most_needed = max(sum(at in users for _, users in modules) for at in screens)
+    limit = rng.choice([2, 25, most_needed * 9 // 10, most_needed])
+    cost = rng.choice([1000, 100_000, 10_000_000])
+    return describe(modules, len(screens), visits, request_limit=limit, request_cost=cost)
+
+
 def cpu_seconds(app):
     before = resource.getrusage(resource.RUSAGE_CHILDREN)
     subprocess.run([os.environ["PROGRAM"]], input=json.dumps(app).encode(), capture_output=True,
@@ -47,10 +81,12 @@ def cpu_seconds(app):
     return after.ru_utime + after.ru_stime - before.ru_utime - before.ru_stime
 
 
-def check(name, app):
+def slowdown(app):
     nothing_to_merge = {**app, "request_limit": len(app["modules"]), "request_cost": 0}
-    slowdown = cpu_seconds(app) / cpu_seconds(nothing_to_merge)
-    assert slowdown <= MAX_SLOWDOWN, f"{name}: {slowdown:.0f} times as long as with nothing to merge"
+    return cpu_seconds(app) / cpu_seconds(nothing_to_merge)
 
 
-check("empty modules", with_empty_modules())
+slowdowns = {f"seed {seed}": slowdown(drawn_app(seed)) for seed in range(40)}
+slowdowns["empty modules"] = slowdown(with_empty_modules())
+too_slow = [f"{name}: {times:.0f}" for name, times in slowdowns.items() if times > MAX_SLOWDOWN]
+assert not too_slow, f"times as long as with nothing to merge: {', '.join(too_slow)}"
