@@ -32,19 +32,27 @@ type Part {
   merged_into: Size? = none,
 }
 
-// A part's cheapest merge with an earlier part.
+// A merge of a part with an earlier part.
 data Offer { price: F64, part: Size, partner: Size }
 
 fn is_cheaper(a: Offer, b: Offer) -> Bool {
-  a.price < b.price or (a.price == b.price and a.part < b.part)
+  a.price < b.price or (a.price == b.price and (a.part, a.partner) < (b.part, b.partner))
 }
+
+fn is_dearer(a: Offer, b: Offer) -> Bool { is_cheaper(b, a) }
+
+// A part's next offers, with the cheapest last. Many parts may want the same partners, such as
+// empty ones, and pricing every partner again at each loss would take cubic time. So a part lists
+// as many more offers as it has lost, and its searches get rarer.
+type Shortlist { offers: List<Offer> = [], lost: Size = 0 }
 
 type Merger {
   goal: Goal,
   crowd: Crowd,
-  parts: List<Part>,     // A merge adds a part, and leaves its two halves as they were.
-  unmerged: List<Size>,  // In ascending order.
-  excess: List<Int>,     // For each screen, its requests less the limit.
+  parts: List<Part>,            // A merge adds a part, and leaves its two halves as they were.
+  unmerged: List<Size>,         // In ascending order.
+  shortlists: List<Shortlist>,  // For each part.
+  excess: List<Int>,            // For each screen, its requests less the limit.
   over_limit: BitSet,
   wasted: Int = 0,  // The bytes that the merges so far have wasted.
 }
@@ -74,35 +82,61 @@ fn Merger.new(plan: Plan, goal: Goal) -> Merger {
     unmerged.push(number)
   }
 
-  Merger { goal, crowd, parts, unmerged, excess, over_limit }
+  shortlists = List.filled(parts.size, Shortlist {})
+  Merger { goal, crowd, parts, unmerged, shortlists, excess, over_limit }
 }
 
 // The price of merging two parts must never fall as other merges are made. An offer that's out of
 // date is then too low, if anything, so it only has to be looked at when it reaches the top.
 fn Merger.run(edit self) {
-  var offers = Heap.of(@unmerged.filter_map(part => @best_offer(part)), is_cheaper)
+  var offers = Heap<Offer>()
+  for part in 0..@parts.size {
+    if @next_offer(part) is some(first) { offers.push(first, is_cheaper) }
+  }
+
   while offers.pop(is_cheaper) is some(offer) {
     if @parts[offer.part].merged_into is not none { continue }
-    part = if @still_stands(offer) { @merge(offer.part, offer.partner) } else { offer.part }
-    if @best_offer(part) is some(next) { offers.push(next, is_cheaper) }
+    var part = offer.part
+    match @price_now(offer) {
+      some(price) if price == offer.price => part = @merge(offer.part, offer.partner)
+      some(_) => @shortlists[part].offers.clear()  // It may still be the cheapest, so search again.
+      none => @shortlists[part].lost += 1
+    }
+
+    if @next_offer(part) is some(next) { offers.push(next, is_cheaper) }
   }
 }
 
-fn Merger.still_stands(self, offer: Offer) -> Bool {
+fn Merger.price_now(self, offer: Offer) -> F64? {
   partner = @parts[offer.partner]
-  partner.merged_into is none and @price(@parts[offer.part], partner) == offer.price
+  if partner.merged_into is none { @price(@parts[offer.part], partner) } else { none }
 }
 
-fn Merger.best_offer(self, part: Size) -> Offer? {
-  var best: Offer? = none
+fn Merger.next_offer(edit self, part: Size) -> Offer? {
+  if @shortlists[part].offers.is_empty() {
+    @shortlists[part].offers = @cheapest_offers(part, @shortlists[part].lost + 1)
+  }
+
+  @shortlists[part].offers.pop()
+}
+
+// Returns at most `count` of the part's offers, with the cheapest last.
+fn Merger.cheapest_offers(self, part: Size, count: Size) -> List<Offer> {
+  var kept = Heap<Offer>()
   for partner in @unmerged {
     if partner >= part { break }
     price = @price(@parts[part], @parts[partner]) else continue
-    if best is some(offer) and offer.price <= price { continue }
-    best = Offer { price, part, partner }
+    offer = Offer { price, part, partner }
+    if kept.size < count {
+      kept.push(offer, is_dearer)
+    } else if kept.peek() is some(dearest) and is_cheaper(offer, dearest) {
+      kept.replace_first(offer, is_dearer)
+    }
   }
 
-  best
+  var offers = kept.into_list()
+  offers.sort_with(is_dearer)
+  offers
 }
 
 // Returns none for a merge that isn't allowed or doesn't help.
@@ -157,6 +191,9 @@ fn Merger.merge(edit self, first: Size, second: Size) -> Size {
   @parts[second].merged_into = number
   @unmerged.retain(each => each != first and each != second)
   @unmerged.push(number)
+  @shortlists[first] = Shortlist {}  // This only frees the memory.
+  @shortlists[second] = Shortlist {}
+  @shortlists.push(Shortlist {})
   number
 }
 

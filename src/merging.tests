@@ -1,3 +1,4 @@
+import random
 import ./app { App, Visit }
 import ./samples { Shape, random_app, sketch }
 
@@ -152,5 +153,49 @@ test "saving requests agrees with a slow model" (seed: u32) {
     }
 
     expect thrifty(app, spare_bytes) == model.bundle_of()
+  }
+}
+
+// Enough modules, with enough ties and empty ones, for a part to lose many of its offers.
+fn crowded_app(seed: u32) -> App {
+  var rng = random.new(seed), modules = "", screens = "", visits = ""
+  for at in 0..60 {
+    modules.add("{at}:{[0, 1, 10, 10, 35, 200, 900][rng.below(7)]} ")
+  }
+
+  for at in 0..24 {
+    screens.add(" {at}:")
+    for needed in 0..60 {
+      if rng.below(2) == 0 { screens.add("{needed},") }
+    }
+
+    visits.add(" {[1, 2, 7, 100][rng.below(4)]}:{at},{rng.below(24)}")
+  }
+
+  sketch(modules, screens, visits, limit: 1 + rng.below(35), cost: [5, 5000][rng.below(2)])
+}
+
+// Keeps no offers, and prices every pair afresh at each step.
+fn Merger.run_slowly(edit self) {
+  loop {
+    var priced = List<(F64, Size, Size)>()
+    for at, later in @unmerged {
+      for earlier in @unmerged[..at] {
+        priced.push((@price(@parts[later], @parts[earlier]) else continue, later, earlier))
+      }
+    }
+
+    (_, later, earlier) = priced.min_by(entry => entry.0) else return
+    _ = @merge(later, earlier)
+  }
+}
+
+test "keeping offers for later never changes a merge" (seed: u32) {
+  app = crowded_app(seed)
+  plan = one_bundle_each(app)
+  for goal in [Goal.meet_limit, :save_requests(app.request_cost, each(0, 3000))] {
+    var slow = Merger.new(plan, goal)
+    slow.run_slowly()
+    expect propose(plan, goal) == slow.labels(plan.bundles.size)
   }
 }
