@@ -52,9 +52,10 @@ On generated applications, 10,000 modules with 300 screens and 10,000 visits too
 three times as many of each took about a minute.
 
 ## What's proved
-Whenever a run succeeds, all that it has printed is one manifest, as JSON that reads back the same,
-for the description that it read. [src/rules.stet](src/rules.stet) states the rules by the names in
-those two. These hold whatever merges the Rust module or the new merging proposes:
+Whenever the command exits with 0, other than for `--help`, its standard output is just one manifest,
+as JSON that reads back the same, for the description that it read.
+[src/rules.stet](src/rules.stet) states the rules by the names in those two. These hold whatever
+merges the Rust module or the new merging proposes:
 - Every screen receives all the modules that it needs. It fetches only bundles that hold one of them,
   each once, under either plan.
 - Each module's name is listed once, in exactly one bundle, and no other name is listed.
@@ -85,5 +86,5 @@ It's proved that no manifest skips these checks. If one fails, the command exits
   makes of the real sizes and limit, so a poor answer from it would make the new plan easier to
   accept.
 - That saving requests never causes a rejection.
-- The JSON's field names and defaults, the options, the messages and the exit codes.
+- The JSON's field names and defaults, the options, the messages and which code a failure exits with.
 - That the same description gives the same manifest, and the order of its bundles.

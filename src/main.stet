@@ -16,7 +16,8 @@ data Options {
 
 Options is cli.Cli { file as "FILE" }
 
-type Failure { exit_code: u8, message: LogLine }
+type FailureCode = u8 where it != 0
+type Failure { exit_code: FailureCode, message: LogLine }
 
 fn read_app(file: cli.FileOrDash?) -> App {
   source = io.reader_or_stdin(file?.path()).read_all() catch e {
@@ -70,6 +71,12 @@ fn run(options: Options) {
 }
 
 fn main() -> u8 {
+  // A build goes by the exit code, and saves whatever was printed. So once the options are read, 0
+  // means that one run succeeded, and nothing else writes to standard output.
+  claim if cli.read<Options> returned _ { (result == 0) == (run returned _) }
+  claim run.calls.size <= 1
+  claim never uses Stdout except [run, cli.read, cli.report]
+
   options = cli.read<Options>("regroup") catch e { return cli.report(e) }
   run(options) catch failure {
     return io.report(failure.exit_code, "regroup: {failure.message}")
