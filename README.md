@@ -45,11 +45,15 @@ In a replay, a visitor starts with an empty cache, and fetches each bundle at mo
 1. While a screen is over the limit, make the merge that wastes the fewest of the visitors' bytes for
    each request that it takes from such screens.
 2. Then make the merges whose saved requests are worth more than their waste, best first, as long as
-   the visits fetch no more than under the old plan.
+   their waste fits in the bytes that step 1 saved over the old plan.
 
-This is greedy, so it may miss the best plan. Its time grows with the square of the number of groups.
-On generated applications, 10,000 modules with 300 screens and 10,000 visits took about 2 seconds, and
-three times as many of each took about a minute.
+In both steps, a screen that no visit opens counts as having one visitor, and that visitor's waste
+counts too.
+
+This is greedy, so it may miss the best plan. Its time grows with about the square of the number of
+groups, and also with the screens and the different visits. On generated applications, 10,000 modules
+with 300 screens and 10,000 visits took about 3 seconds, and three times as many of each took about a
+minute. With many empty modules and a generous limit, 10,000 took up to half a minute.
 
 ## What's proved
 Whenever the command exits with 0, other than for `--help`, its standard output is just one manifest,
@@ -86,5 +90,6 @@ It's proved that no manifest skips these checks. If one fails, the command exits
   makes of the real sizes and limit, so a poor answer from it would make the new plan easier to
   accept.
 - That saving requests never causes a rejection.
+- How long merging takes.
 - The JSON's field names and defaults, the options, the messages and which code a failure exits with.
 - That the same description gives the same manifest, and the order of its bundles.
