@@ -44,11 +44,12 @@ In a replay, a visitor starts with an empty cache, and fetches each bundle at mo
 ## How merges are chosen
 1. While a screen is over the limit, make the merge that wastes the fewest of the visitors' bytes for
    each request that it takes from such screens.
-2. Then make the merges whose saved requests are worth more than their waste, best first, as long as
-   their waste fits in the bytes that step 1 saved over the old plan.
+2. Then make the merges whose saved requests are worth more than their waste, best first. The real
+   visitors' waste has to fit, in all, in the bytes that step 1 saved over the old plan. In each merge,
+   it also has to be no more than their own saved requests are worth.
 
-In both steps, a screen that no visit opens counts as having one visitor, and that visitor's waste
-counts too.
+In both steps, a screen that no visit opens is assumed to have one visitor, so that it isn't loaded
+with just any code. That visitor counts everywhere but in step 2's two conditions on real visitors.
 
 This is greedy, so it may miss the best plan. Its time grows with about the square of the number of
 groups, and also with the screens and the different visits. On generated applications, 10,000 modules
@@ -89,7 +90,7 @@ It's proved that no manifest skips these checks. If one fails, the command exits
   model, also with totals near the largest. The "old plan" of the proofs is whatever the Rust module
   makes of the real sizes and limit, so a poor answer from it would make the new plan easier to
   accept.
-- That saving requests never causes a rejection.
+- That saving requests never raises the real visitors' cost, and never causes a rejection.
 - How long merging takes.
 - The JSON's field names and defaults, the options, the messages and which code a failure exits with.
 - That the same description gives the same manifest, and the order of its bundles.

@@ -4,16 +4,24 @@
 // A set of visitors is a row of bits. Each visit's count is split into powers of two, and each
 // power gets a bit. Bits of the same weight sit together in a band, so counting is a popcount per
 // word.
+import bitset { BitSet }
 import ./app { App }
 
 // The words from `start` to `end`, in which each bit stands for `weight` visitors.
 data Band { start: Size, end: Size, weight: Int }
 
 pub type Visitors { words: List<u64> }
-pub type Crowd { bands: List<Band>, width: Size, by_screen: List<Visitors> }
+
+pub type Crowd {
+  bands: List<Band>,
+  width: Size,
+  by_screen: List<Visitors>,
+  pub readonly unvisited: BitSet,  // The screens that no visit opens. Each has one assumed visitor.
+}
 
 pub fn Crowd.new(app: App) -> Crowd {
-  counts = count_by_screens(app)
+  unvisited = unvisited_screens(app)
+  counts = count_by_screens(app, unvisited)
   var bands = List<Band>(), width = 0
   var by_screen = List.filled(app.screens.size, Visitors { words: [] })
   for power in 0..63 {
@@ -34,22 +42,22 @@ pub fn Crowd.new(app: App) -> Crowd {
     if width > start { bands.push(Band { start, end: width, weight }) }
   }
 
-  Crowd { bands, width, by_screen }
+  Crowd { bands, width, by_screen, unvisited }
+}
+
+fn unvisited_screens(app: App) -> BitSet {
+  BitSet.of(app.visits.flat_map(visit => visit.screens)).complement(app.screens.size)
 }
 
 // What a visitor fetches in all depends only on which screens they open. A screen that no visit
 // opens gets one visitor, or merging would see no harm in loading it with other screens' code.
-fn count_by_screens(app: App) -> Map<List<Size>, Int> {
-  var counts = Map<List<Size>, Int>(), is_visited = List.filled(app.screens.size, false)
+fn count_by_screens(app: App, unvisited: BitSet) -> Map<List<Size>, Int> {
+  var counts = Map<List<Size>, Int>()
   for visit in app.visits {
     counts.get_or_insert(Set.of(visit.screens).keys().sorted(), 0) += visit.count
-    for screen in visit.screens { is_visited[screen] = true }
   }
 
-  for screen in 0..app.screens.size {
-    if not is_visited[screen] { counts[[screen]] = 1 }
-  }
-
+  for screen in unvisited.iter() { counts[[screen]] = 1 }
   counts
 }
 

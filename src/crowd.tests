@@ -10,7 +10,7 @@ test "visits that open the same screens are counted together" {
 
 test "a screen that nobody visits gets one visitor" {
   crowd = Crowd.new(sketch("", "a b c", "5:a"))
-  expect crowd.count(crowd.opening([0, 1, 2])) == 7
+  expect crowd.count(crowd.opening([0, 1, 2])) == 7 and crowd.unvisited.list() == [1, 2]
   expect crowd.count_shared(crowd.opening([1]), crowd.opening([2])) == 0
 }
 

@@ -2,6 +2,7 @@
 import tasks
 import server/scenarios { CommandResult, run_command, start_command }
 import ./old_bundler { OldBundler }
+import ./samples { describe }
 
 const shop: [u8] = embed "../demo/shop.json"
 
@@ -42,6 +43,79 @@ test "a rejected plan is reported, and the old one is printed" with scenarios {
 
     expect run_command("", input: input.replace(`["a"]`, `["a"],"count":7`)).stderr
       == "regroup: kept the old plan, since the new one fetches 7 bytes more\n"
+  })
+}
+
+// Runs the command with a limit of 2, on an application that's written as for samples.sketch.
+// Returns the manifest in brief, and then standard error. A bundle is "modules:bytes". A screen is
+// "name:bundles", its needed/fetched bytes, and its replayed bytes under the old/new plan.
+fn regroup(modules: Str, screens: Str, visits: Str, cost: Int = 1000) -> List<Text> {
+  run = run_command("", input: json.encode(describe(modules, screens, visits, 2, cost)))
+  expect run.exit_code == 0
+  manifest = json.decode_strict<Manifest>(run.stdout)
+  totals = [manifest.replay.old_plan, manifest.replay.new_plan].map(
+    total => "{total.bytes} bytes in {total.requests}"
+  )
+  bundles = manifest.bundles.map(bundle => "{bundle.modules.join(",")}:{bundle.bytes}")
+  entries = manifest.screens.map(screen => {
+    ids = screen.bundles.map(id => "{id}").join(",")
+    replayed = "{screen.replayed_bytes.old_plan}/{screen.replayed_bytes.new_plan}"
+    "{screen.name}:{ids} {screen.needed_bytes}/{screen.fetched_bytes} {replayed}"
+  })
+
+  ["{manifest.plan.name}: {totals.join(" to ")}", bundles.join(" ")]
+    + entries
+    + run.stderr.lines().map(line => "{line}")
+}
+
+const with_error_page = "home:framework,banner error:framework"
+
+test "an unvisited error page doesn't cost the real visitors a million requests" with scenarios {
+  with_tool(() => {
+    expect regroup("framework:90000 banner:200", with_error_page, "1000000:home") == [
+      "new_accepted: 90200000000 bytes in 2000000 to 90200000000 bytes in 1000000",
+      "framework,banner:90200",
+      "home:0 90200/90200 90200000000/90200000000",
+      "error:0 90000/90200 0/0",
+    ]
+  })
+}
+
+test "an unvisited error page isn't loaded with just any code" with scenarios {
+  with_tool(() => {
+    expect regroup("framework:90000 banner:500000", with_error_page, "3:home") == [
+      "new_accepted: 1770000 bytes in 6 to 1770000 bytes in 6",
+      "framework:90000 banner:500000",
+      "home:0,1 590000/590000 1770000/1770000",
+      "error:0 90000/90000 0/0",
+    ]
+  })
+}
+
+test "one real visitor's waste still needs spare bytes" with scenarios {
+  with_tool(() => {
+    expect regroup("framework:90000 banner:200", with_error_page, "1000000:home 1:error") == [
+      "new_accepted: 90200090000 bytes in 2000001 to 90200090000 bytes in 2000001",
+      "framework:90000 banner:200",
+      "home:0,1 90200/90200 90200000000/90200000000",
+      "error:0 90000/90000 90000/90000",
+    ]
+  })
+}
+
+test "real visitors don't fetch the FAQ to save an unvisited help page a request" with scenarios {
+  modules = "header:150 faq:100 canvas:2000 fonts:3000 tools:9000"
+  screens = "home:header help:header,faq editor:canvas,fonts,tools viewer:canvas print:fonts"
+  with_tool(() => {
+    expect regroup(modules, screens, "5:home 10:editor 100:viewer 1:print") == [
+      "new_accepted: 645750 bytes in 126 to 352750 bytes in 126",
+      "header:150 faq:100 canvas:2000 fonts,tools:12000",
+      "home:0 150/150 750/750",
+      "help:0,1 250/250 0/0",
+      "editor:2,3 14000/14000 140000/140000",
+      "viewer:2 2000/2000 500000/200000",
+      "print:3 3000/12000 5000/12000",
+    ]
   })
 }
 

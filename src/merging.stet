@@ -8,8 +8,9 @@ import ./plan { Plan }
 // for each request that it takes from a screen that's over the limit.
 pub fn meet_limit(plan: Plan) -> List<Size> { propose(plan, :meet_limit) }
 
-// Merges while the requests that a merge saves are worth more than the bytes that it wastes, and
-// wastes at most `spare_bytes` in all. A merge's price is the waste less that worth.
+// Merges while the requests that a merge saves are worth more than the bytes that it wastes. A
+// merge's price is the waste less that worth, and counts the assumed visitors. The real visitors
+// waste at most `spare_bytes` in all, and no merge raises their cost.
 pub fn save_requests(plan: Plan, spare_bytes: Int) -> List<Size> {
   propose(plan, :save_requests(plan.app.request_cost, spare_bytes))
 }
@@ -29,6 +30,7 @@ type Part {
   screens: BitSet,
   visitors: Visitors,
   visitor_count: Int,
+  assumed_count: Int,  // How many of those visitors are only assumed.
   merged_into: Size? = none,
 }
 
@@ -54,7 +56,7 @@ type Merger {
   shortlists: List<Shortlist>,  // For each part.
   excess: List<Int>,            // For each screen, its requests less the limit.
   over_limit: BitSet,
-  wasted: Int = 0,  // The bytes that the merges so far have wasted.
+  wasted: Int = 0,  // The real visitors' bytes that the merges so far have wasted.
 }
 
 fn Merger.new(plan: Plan, goal: Goal) -> Merger {
@@ -77,6 +79,7 @@ fn Merger.new(plan: Plan, goal: Goal) -> Merger {
       screens,
       visitors,
       visitor_count,
+      assumed_count: screens.count_shared(crowd.unvisited),
     })
 
     unmerged.push(number)
@@ -150,9 +153,12 @@ fn Merger.price(self, a: Part, b: Part) -> F64? {
     }
     :save_requests(request_cost, spare_bytes) => {
       saved_requests = @crowd.count_shared(a.visitors, b.visitors)
-      waste = wasted_bytes(a, b, saved_requests)
-      price = waste - saved_requests * request_cost
-      if price < 0 and @wasted + waste <= spare_bytes { F64(price) } else { none }
+      price = wasted_bytes(a, b, saved_requests) - saved_requests * request_cost
+      if price >= 0 { return none }
+
+      real = @real_effect(a, b, saved_requests)
+      fits = @wasted + real.waste <= spare_bytes
+      if fits and real.waste <= real.saved_requests * request_cost { F64(price) } else { none }
     }
   }
 }
@@ -160,6 +166,17 @@ fn Merger.price(self, a: Part, b: Part) -> F64? {
 // After a merge, the visitors who fetched just one of the parts fetch the other too.
 fn wasted_bytes(a: Part, b: Part, shared_visitors: Int) -> Int {
   (a.visitor_count - shared_visitors) * b.bytes + (b.visitor_count - shared_visitors) * a.bytes
+}
+
+data Effect { waste: Int, saved_requests: Int }
+
+// What a merge does to the real visitors alone. An assumed visitor opens just one screen, so they
+// fetch a part exactly when that screen does.
+fn Merger.real_effect(self, a: Part, b: Part, shared_visitors: Int) -> Effect {
+  shared = shared_visitors - count_in_all(a.screens, b.screens, @crowd.unvisited)
+  only_a = a.visitor_count - a.assumed_count - shared
+  only_b = b.visitor_count - b.assumed_count - shared
+  Effect { waste: only_a * b.bytes + only_b * a.bytes, saved_requests: shared }
 }
 
 fn count_in_all(a: BitSet, b: BitSet, c: BitSet) -> Int {
@@ -179,11 +196,12 @@ fn Merger.merge(edit self, first: Size, second: Size) -> Size {
     if @excess[screen] == 0 { @over_limit.remove(screen) }
   }
 
-  @wasted += wasted_bytes(part, other, @crowd.count_shared(part.visitors, other.visitors))
+  @wasted += @real_effect(part, other, @crowd.count_shared(part.visitors, other.visitors)).waste
   part.bytes += other.bytes
   part.screens.add_all(other.screens)
   part.visitors.add_all(other.visitors)
   part.visitor_count = @crowd.count(part.visitors)
+  part.assumed_count = part.screens.count_shared(@crowd.unvisited)
 
   number = @parts.size
   @parts.push(part)

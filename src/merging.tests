@@ -1,5 +1,6 @@
 import random
 import ./app { App, Visit }
+import ./replay { Replay }
 import ./samples { Shape, random_app, sketch }
 
 fn one_bundle_each(app: App) -> Plan {
@@ -55,6 +56,30 @@ test "a merge isn't made without the bytes to spare" {
   expect thrifty(checkout(cost: 999), each(99, 0, -1)) == [0, 1]
 }
 
+test "an assumed visitor's waste needs no spare bytes, but has to be worth the requests" {
+  banner = each(2999, 3000)
+  app = sketch("core:9 banner:{banner}", "home:core,banner error:core", "3:home", cost: 1000)
+  expect thrifty(app, 0) == if banner == 2999 { [0, 0] } else { [0, 1] }
+  expect thrifty(app, -1) == [0, 1]
+}
+
+// The real visitors waste 2 * faq bytes, and save 3 requests. The assumed one saves a fourth.
+test "real visitors may break even on a merge, but never pay for an assumed visitor's request" {
+  faq = each(150, 151)
+  screens = "home:header help:header,faq error:header,faq"
+  app = sketch("header:9 faq:{faq}", screens, "2:home 3:help", cost: 100)
+  expect thrifty(app, 1000) == if faq == 150 { [0, 0] } else { [0, 1] }
+}
+
+// Each merge wastes 10 of the real visitors' bytes, and 10 of an assumed visitor's.
+test "only the real visitors' waste adds up against the spare bytes" {
+  screens = "ab:a,b a:a lone-a:a cd:c,d c:c lone-c:c"
+  app = sketch("a:1 b:10 c:1 d:10", screens, "9:ab 1:a 5:cd 1:c", cost: 100)
+  expect thrifty(app, 20) == [0, 0, 1, 1]
+  expect thrifty(app, each(19, 10)) == [0, 0, 1, 2]
+  expect thrifty(app, 9) == [0, 1, 2, 3]
+}
+
 // The model keeps a bundle as a list of modules, and prices every pair afresh at each step.
 type Model { app: read App, bundles: List<List<Size>> }
 
@@ -66,11 +91,14 @@ fn Model.fetches(self, screen: Size, bundle: [Size]) -> Bool {
   bundle.any(member => @app.screens[screen].needs.has(member))
 }
 
-fn Model.visitors(self, bundle: [Size]) -> Int {
-  var count = @app.visits.sum(visit => {
+fn Model.real_visitors(self, bundle: [Size]) -> Int {
+  @app.visits.sum(visit => {
     if visit.screens.any(screen => @fetches(screen, bundle)) { visit.count } else { 0 }
   })
+}
 
+fn Model.visitors(self, bundle: [Size]) -> Int {
+  var count = @real_visitors(bundle)
   for screen in 0..@app.screens.size {
     is_visited = @app.visits.any(visit => visit.screens.has(screen))
     if not is_visited and @fetches(screen, bundle) { count += 1 }
@@ -84,6 +112,14 @@ fn Model.traffic(self, bundle: [Size]) -> Int {
 }
 
 fn Model.waste(self, a: [Size], b: [Size]) -> Int { @traffic(a + b) - @traffic(a) - @traffic(b) }
+
+fn Model.real_traffic(self, bundle: [Size]) -> Int {
+  @real_visitors(bundle) * bundle.sum(member => @app.modules[member].bytes)
+}
+
+fn Model.real_waste(self, a: [Size], b: [Size]) -> Int {
+  @real_traffic(a + b) - @real_traffic(a) - @real_traffic(b)
+}
 
 fn Model.relieved(self, a: [Size], b: [Size]) -> Int {
   var count = 0
@@ -145,10 +181,13 @@ test "saving requests agrees with a slow model" (seed: u32) {
       (later, earlier) = model.cheapest((a, b) => {
         saved = model.visitors(a) + model.visitors(b) - model.visitors(a + b)
         price = model.waste(a, b) - saved * app.request_cost
-        if price < 0 and model.waste(a, b) <= left { F64(price) } else { none }
+        real_saved = model.real_visitors(a) + model.real_visitors(b) - model.real_visitors(a + b)
+        real_waste = model.real_waste(a, b)
+        qualifies = price < 0 and real_waste <= left and real_waste <= real_saved * app.request_cost
+        if qualifies { F64(price) } else { none }
       }) else break
 
-      left -= model.waste(model.bundles[later], model.bundles[earlier])
+      left -= model.real_waste(model.bundles[later], model.bundles[earlier])
       model.merge(later, earlier)
     }
 
@@ -156,8 +195,20 @@ test "saving requests agrees with a slow model" (seed: u32) {
   }
 }
 
+test "saving requests keeps to the spare bytes in the replay, and never raises its cost" (
+  seed: u32,
+) {
+  app = random_app(seed, each(Shape.all))
+  before = Replay.of(one_bundle_each(app))
+  for spare_bytes in [0, 30, 1000, Int.max_value()] {
+    after = Replay.of(Plan.new(app, thrifty(app, spare_bytes)))
+    expect after.bytes - before.bytes <= spare_bytes
+    expect after.bytes - before.bytes <= (before.requests - after.requests) * app.request_cost
+  }
+}
+
 // Enough modules, with enough ties and empty ones, for a part to lose many of its offers.
-fn crowded_app(seed: u32) -> App {
+fn crowded_app(seed: u32, visited_screens: Int) -> App {
   var rng = random.new(seed), modules = "", screens = "", visits = ""
   for at in 0..60 {
     modules.add("{at}:{[0, 1, 10, 10, 35, 200, 900][rng.below(7)]} ")
@@ -169,7 +220,9 @@ fn crowded_app(seed: u32) -> App {
       if rng.below(2) == 0 { screens.add("{needed},") }
     }
 
-    visits.add(" {[1, 2, 7, 100][rng.below(4)]}:{at},{rng.below(24)}")
+    if at < visited_screens {
+      visits.add(" {[1, 2, 7, 100][rng.below(4)]}:{at},{rng.below(visited_screens)}")
+    }
   }
 
   sketch(modules, screens, visits, limit: 1 + rng.below(35), cost: [5, 5000][rng.below(2)])
@@ -191,7 +244,7 @@ fn Merger.run_slowly(edit self) {
 }
 
 test "keeping offers for later never changes a merge" (seed: u32) {
-  app = crowded_app(seed)
+  app = crowded_app(seed, visited_screens: each(24, 4))
   plan = one_bundle_each(app)
   for goal in [Goal.meet_limit, :save_requests(app.request_cost, each(0, 3000))] {
     var slow = Merger.new(plan, goal)

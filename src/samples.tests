@@ -9,7 +9,7 @@ pub fn sketch(modules: Str, screens: Str, visits: Str = "", limit: Int = 9, cost
   App.new(describe(modules, screens, visits, limit, cost))
 }
 
-fn describe(modules: Str, screens: Str, visits: Str, limit: Int, cost: Int) -> Description {
+pub fn describe(modules: Str, screens: Str, visits: Str, limit: Int, cost: Int) -> Description {
   Description {
     request_limit: limit,
     request_cost: cost,
