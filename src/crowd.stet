@@ -16,17 +16,22 @@ pub type Crowd {
   bands: List<Band>,
   width: Size,
   by_screen: List<Visitors>,
-  pub readonly unvisited: BitSet,  // The screens that no visit opens. Each has one assumed visitor.
+  assumed_width: Size,  // The first words of the band of weight 1 hold only the assumed visitors.
 }
 
 pub fn Crowd.new(app: App) -> Crowd {
+  // A screen that no visit opens gets one visitor, or merging would see no harm in loading it with
+  // other screens' code.
   unvisited = unvisited_screens(app)
-  counts = count_by_screens(app, unvisited)
-  var bands = List<Band>(), width = 0
-  var by_screen = List.filled(app.screens.size, Visitors { words: [] })
+  assumed_width = unvisited.size.ceil_div(64)
+  var by_screen =
+    List.filled(app.screens.size, Visitors { words: List.filled(assumed_width, u64(0)) })
+  for bit, screen in unvisited { by_screen[screen].words[bit / 64] = u64(1) << (bit % 64) }
+
+  counts = count_by_screens(app)
+  var bands = List<Band>(), start = 0, width = assumed_width
   for power in 0..63 {
     weight = 1 << power
-    start = width
     var bit = 0
     for screens, count in counts {
       if (count & weight) == 0 { continue }
@@ -40,24 +45,23 @@ pub fn Crowd.new(app: App) -> Crowd {
     }
 
     if width > start { bands.push(Band { start, end: width, weight }) }
+    start = width
   }
 
-  Crowd { bands, width, by_screen, unvisited }
+  Crowd { bands, width, by_screen, assumed_width }
 }
 
-fn unvisited_screens(app: App) -> BitSet {
-  BitSet.of(app.visits.flat_map(visit => visit.screens)).complement(app.screens.size)
+fn unvisited_screens(app: App) -> List<Size> {
+  BitSet.of(app.visits.flat_map(visit => visit.screens)).complement(app.screens.size).list()
 }
 
-// What a visitor fetches in all depends only on which screens they open. A screen that no visit
-// opens gets one visitor, or merging would see no harm in loading it with other screens' code.
-fn count_by_screens(app: App, unvisited: BitSet) -> Map<List<Size>, Int> {
+// What a visitor fetches in all depends only on which screens they open.
+fn count_by_screens(app: App) -> Map<List<Size>, Int> {
   var counts = Map<List<Size>, Int>()
   for visit in app.visits {
     counts.get_or_insert(Set.of(visit.screens).keys().sorted(), 0) += visit.count
   }
 
-  for screen in unvisited.iter() { counts[[screen]] = 1 }
   counts
 }
 
@@ -78,6 +82,11 @@ pub fn Crowd.count_shared(self, a: Visitors, b: Visitors) -> Int {
   @bands.sum(band => {
     band.weight * shared_bits(a.words[band.start..band.end], b.words[band.start..band.end])
   })
+}
+
+// How many of the visitors that count_shared counts are only assumed.
+pub fn Crowd.count_assumed(self, a: Visitors, b: Visitors) -> Int {
+  shared_bits(a.words[..@assumed_width], b.words[..@assumed_width])
 }
 
 simd fn shared_bits(a: [u64], b: [u64]) -> Int {

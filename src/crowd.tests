@@ -10,8 +10,20 @@ test "visits that open the same screens are counted together" {
 
 test "a screen that nobody visits gets one visitor" {
   crowd = Crowd.new(sketch("", "a b c", "5:a"))
-  expect crowd.count(crowd.opening([0, 1, 2])) == 7 and crowd.unvisited.list() == [1, 2]
+  expect crowd.count(crowd.opening([0, 1, 2])) == 7
   expect crowd.count_shared(crowd.opening([1]), crowd.opening([2])) == 0
+}
+
+test "assumed visitors are told from real ones, in any number of words" {
+  unvisited = each(0, 1, 64, 65, 200)
+  screens = List.filled_by(unvisited + 2, at => Size(at))
+  crowd = Crowd.new(sketch("", screens.map(at => "{at}").join(" "), "1:0 6:1"))
+  everyone = crowd.opening(screens)
+  expect crowd.count(everyone) == 7 + unvisited
+  expect crowd.count_assumed(everyone, everyone) == unvisited
+  for screen in screens {
+    expect crowd.count_assumed(everyone, crowd.opening([screen])) == Int(screen >= 2)
+  }
 }
 
 test "the largest count is exact" {

@@ -79,7 +79,7 @@ fn Merger.new(plan: Plan, goal: Goal) -> Merger {
       screens,
       visitors,
       visitor_count,
-      assumed_count: screens.count_shared(crowd.unvisited),
+      assumed_count: crowd.count_assumed(visitors, visitors),
     })
 
     unmerged.push(number)
@@ -170,10 +170,9 @@ fn wasted_bytes(a: Part, b: Part, shared_visitors: Int) -> Int {
 
 data Effect { waste: Int, saved_requests: Int }
 
-// What a merge does to the real visitors alone. An assumed visitor opens just one screen, so they
-// fetch a part exactly when that screen does.
+// What a merge does to the real visitors alone.
 fn Merger.real_effect(self, a: Part, b: Part, shared_visitors: Int) -> Effect {
-  shared = shared_visitors - count_in_all(a.screens, b.screens, @crowd.unvisited)
+  shared = shared_visitors - @crowd.count_assumed(a.visitors, b.visitors)
   only_a = a.visitor_count - a.assumed_count - shared
   only_b = b.visitor_count - b.assumed_count - shared
   Effect { waste: only_a * b.bytes + only_b * a.bytes, saved_requests: shared }
@@ -201,7 +200,7 @@ fn Merger.merge(edit self, first: Size, second: Size) -> Size {
   part.screens.add_all(other.screens)
   part.visitors.add_all(other.visitors)
   part.visitor_count = @crowd.count(part.visitors)
-  part.assumed_count = part.screens.count_shared(@crowd.unvisited)
+  part.assumed_count = @crowd.count_assumed(part.visitors, part.visitors)
 
   number = @parts.size
   @parts.push(part)

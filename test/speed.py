@@ -73,6 +73,12 @@ def drawn_app(seed):
     return describe(modules, len(screens), visits, request_limit=limit, request_cost=cost)
 
 
+def with_few_visits(app):
+    """Only every fifth screen is visited, so many merges waste none of the real visitors' bytes."""
+    visits = [{"screens": [screen["name"]], "count": 100} for screen in app["screens"][::5]]
+    return {**app, "visits": visits}
+
+
 def cpu_seconds(app):
     before = resource.getrusage(resource.RUSAGE_CHILDREN)
     subprocess.run([os.environ["PROGRAM"]], input=json.dumps(app).encode(), capture_output=True,
@@ -88,5 +94,7 @@ def slowdown(app):
 
 slowdowns = {f"seed {seed}": slowdown(drawn_app(seed)) for seed in range(40)}
 slowdowns["empty modules"] = slowdown(with_empty_modules())
+for seed in range(12):
+    slowdowns[f"seed {seed}, few visits"] = slowdown(with_few_visits(drawn_app(seed)))
 too_slow = [f"{name}: {times:.0f}" for name, times in slowdowns.items() if times > MAX_SLOWDOWN]
 assert not too_slow, f"times as long as with nothing to merge: {', '.join(too_slow)}"
