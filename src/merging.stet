@@ -30,7 +30,7 @@ type Part {
   screens: BitSet,
   visitors: Visitors,
   visitor_count: Int,
-  assumed_count: Int,  // How many of those visitors are only assumed.
+  real_count: Int,  // The visitors who aren't just assumed.
   merged_into: Size? = none,
 }
 
@@ -79,7 +79,7 @@ fn Merger.new(plan: Plan, goal: Goal) -> Merger {
       screens,
       visitors,
       visitor_count,
-      assumed_count: crowd.count_assumed(visitors, visitors),
+      real_count: visitor_count - crowd.count_assumed(visitors, visitors),
     })
 
     unmerged.push(number)
@@ -152,13 +152,17 @@ fn Merger.price(self, a: Part, b: Part) -> F64? {
       F64(wasted_bytes(a, b, @crowd.count_shared(a.visitors, b.visitors))) / F64(relieved)
     }
     :save_requests(request_cost, spare_bytes) => {
+      // Counting shared visitors is slow, so skip a merge that wouldn't fit even at its best.
+      bytes_left = spare_bytes - @wasted
+      if real_waste(a, b, min(a.real_count, b.real_count)) > bytes_left { return none }
+
       saved_requests = @crowd.count_shared(a.visitors, b.visitors)
       price = wasted_bytes(a, b, saved_requests) - saved_requests * request_cost
       if price >= 0 { return none }
 
-      real = @real_effect(a, b, saved_requests)
-      fits = @wasted + real.waste <= spare_bytes
-      if fits and real.waste <= real.saved_requests * request_cost { F64(price) } else { none }
+      real_saved = saved_requests - @crowd.count_assumed(a.visitors, b.visitors)
+      waste = real_waste(a, b, real_saved)
+      if waste <= bytes_left and waste <= real_saved * request_cost { F64(price) } else { none }
     }
   }
 }
@@ -168,14 +172,8 @@ fn wasted_bytes(a: Part, b: Part, shared_visitors: Int) -> Int {
   (a.visitor_count - shared_visitors) * b.bytes + (b.visitor_count - shared_visitors) * a.bytes
 }
 
-data Effect { waste: Int, saved_requests: Int }
-
-// What a merge does to the real visitors alone.
-fn Merger.real_effect(self, a: Part, b: Part, shared_visitors: Int) -> Effect {
-  shared = shared_visitors - @crowd.count_assumed(a.visitors, b.visitors)
-  only_a = a.visitor_count - a.assumed_count - shared
-  only_b = b.visitor_count - b.assumed_count - shared
-  Effect { waste: only_a * b.bytes + only_b * a.bytes, saved_requests: shared }
+fn real_waste(a: Part, b: Part, real_shared: Int) -> Int {
+  (a.real_count - real_shared) * b.bytes + (b.real_count - real_shared) * a.bytes
 }
 
 fn count_in_all(a: BitSet, b: BitSet, c: BitSet) -> Int {
@@ -195,12 +193,17 @@ fn Merger.merge(edit self, first: Size, second: Size) -> Size {
     if @excess[screen] == 0 { @over_limit.remove(screen) }
   }
 
-  @wasted += @real_effect(part, other, @crowd.count_shared(part.visitors, other.visitors)).waste
+  shared_visitors = @crowd.count_shared(part.visitors, other.visitors)
+  @wasted += real_waste(
+    part,
+    other,
+    shared_visitors - @crowd.count_assumed(part.visitors, other.visitors),
+  )
   part.bytes += other.bytes
   part.screens.add_all(other.screens)
   part.visitors.add_all(other.visitors)
   part.visitor_count = @crowd.count(part.visitors)
-  part.assumed_count = @crowd.count_assumed(part.visitors, part.visitors)
+  part.real_count = part.visitor_count - @crowd.count_assumed(part.visitors, part.visitors)
 
   number = @parts.size
   @parts.push(part)

@@ -88,7 +88,9 @@ def cpu_seconds(app):
 
 
 def slowdown(app):
-    nothing_to_merge = {**app, "request_limit": len(app["modules"]), "request_cost": 0}
+    # With no bytes to spare, a pair is only sure to be priced in full if it can waste none.
+    empty = [{**module, "bytes": 0} for module in app["modules"]]
+    nothing_to_merge = {**app, "modules": empty, "request_limit": len(empty), "request_cost": 0}
     return cpu_seconds(app) / cpu_seconds(nothing_to_merge)
 
 
