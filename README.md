@@ -6,7 +6,8 @@ requests.
 The old Rust module groups the modules by the screens that use them, and then merges the smallest
 groups until the request limit is met. `regroup` keeps that grouping, and chooses its own merges from
 the modules' sizes and the typical visits. It replays the visits against both plans, and prints a
-manifest of the new plan, or of the old one if the new one fetches more bytes.
+manifest of the new plan, or of the old one if the new one fetches more bytes or costs more. A plan's
+cost is its replayed bytes, plus `request_cost` for each replayed request.
 
 ## Running it
 Building needs cargo 1.85 or later. Keep the folder main.foreign beside the program.
@@ -67,8 +68,8 @@ merges the Rust module or the new merging proposes:
 - Every figure is right: a bundle's `bytes`, a screen's `needed_bytes`, `fetched_bytes` and
   `replayed_bytes`, and the replay's `bytes` and `requests`. The replay's figures each stand under
   their own plan, and a plan's `replayed_bytes` add up to its total.
-- The new plan is rejected exactly when its total bytes are higher, so the plan in the manifest never
-  fetches more than the old one.
+- The new plan is rejected exactly when its total bytes or its cost are higher, so the plan in the
+  manifest never fetches more than the old one, and never costs more.
 - Neither plan splits a group of the first grouping.
 
 It's also proved that resolving names drops, adds and changes nothing: not a screen's modules or its

@@ -4,7 +4,7 @@ import ./grouping { is_grouped_by_users, keeps_groups }
 import ./merging
 import ./old_bundler { Group, OldBundler }
 import ./plan { BadProposal, Plan, groups_alike }
-import ./replay { Replay, bytes_fetched }
+import ./replay { Replay, bytes_fetched, cost_of }
 
 // A plan that could ship, and its replay.
 pub type Candidate { pub readonly plan: Plan, pub readonly replay: Replay }
@@ -22,6 +22,13 @@ fn Candidate.new(take plan: Plan) -> Candidate {
 
   replay = Replay.of(plan)
   Candidate { plan, replay }
+}
+
+// This can't overflow, since an App's dearest total fits in an Int.
+fn Candidate.cost(self) -> Int {
+  claim result == cost_of(@plan)
+
+  @replay.bytes + @plan.app.request_cost * @replay.requests
 }
 
 pub type Comparison { pub readonly old_way: Candidate, pub readonly new_way: Candidate }
@@ -85,8 +92,8 @@ fn old_plan(take groups: Plan) -> Plan {
   groups.merged(OldBundler.merge_smallest(sizes, groups.downloads, groups.app.request_limit))
 }
 
-// Requests are only saved with bytes that the old plan fetched anyway, so that saving them is never
-// the reason for a rejection.
+// Requests are only saved with bytes that the old plan fetched anyway, and never at a higher cost,
+// so that saving them is never the reason for a rejection.
 fn new_plan(take groups: Plan, old_bytes: Int) -> Plan {
   proved require keeps_groups(groups)
   claim if succeeds {
@@ -100,9 +107,10 @@ fn new_plan(take groups: Plan, old_bytes: Int) -> Plan {
 pub fn Comparison.rejects_new_plan(self) -> Bool {
   claim result
     == (bytes_fetched(@new_way.plan, @new_way.plan.app.visits)
-      > bytes_fetched(@old_way.plan, @old_way.plan.app.visits))
+        > bytes_fetched(@old_way.plan, @old_way.plan.app.visits)
+      or cost_of(@new_way.plan) > cost_of(@old_way.plan))
 
-  @new_way.replay.bytes > @old_way.replay.bytes
+  @new_way.replay.bytes > @old_way.replay.bytes or @new_way.cost() > @old_way.cost()
 }
 
 pub fn Comparison.shipped(self) -> read Plan {
@@ -110,6 +118,7 @@ pub fn Comparison.shipped(self) -> read Plan {
 
   // Whatever ships, the visitors are no worse off than they were.
   claim bytes_fetched(result, result.app.visits) <= bytes_fetched(@old_way.plan, result.app.visits)
+  claim cost_of(result) <= cost_of(@old_way.plan)
 
   if @rejects_new_plan() { @old_way.plan } else { @new_way.plan }
 }

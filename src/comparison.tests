@@ -62,12 +62,29 @@ test "every spare byte can be spent on requests, and no more" {
   expect comparison.shipped().bundle_of[3..] == if pay == 2980 { [2, 2] } else { [2, 3] }
 }
 
-test "saving requests never causes a rejection" (seed: u32) {
+fn exact_cost(replay: Replay, app: App) -> i128 {
+  i128(replay.bytes) + i128(app.request_cost) * i128(replay.requests)
+}
+
+test "saving requests never raises the cost, and never causes a rejection" (seed: u32) {
   app = random_app(seed, each(Shape.all))
   groups = Plan.new(app, OldBundler.group(app.modules.size, app.screens.map(each => each.needs)))
-  fitted_bytes = Replay.of(groups.merged(merging.meet_limit(groups))).bytes
+  fitted = Replay.of(groups.merged(merging.meet_limit(groups)))
   comparison = Comparison.run(app)
-  expect comparison.rejects_new_plan() == (fitted_bytes > comparison.old_way.replay.bytes)
+  (old_replay, new_replay) = (comparison.old_way.replay, comparison.new_way.replay)
+  expect (new_replay.bytes > old_replay.bytes) == (fitted.bytes > old_replay.bytes)
+  expect exact_cost(new_replay, app) <= exact_cost(fitted, app)
+  if comparison.rejects_new_plan() {
+    expect fitted.bytes > old_replay.bytes or exact_cost(fitted, app) > exact_cost(old_replay, app)
+  }
+}
+
+// The new plan saves 10,000 bytes, and takes 20 requests more.
+test "the new plan is rejected as soon as its cost is higher" {
+  cost = each(0, 499, 500, 501, (Int.max_value() / 173 - 1100) / 3)
+  screens = "home:core pay:gallery,core,payment item:gallery,core"
+  app = sketch("gallery:200 core:400 payment:500", screens, "50:pay 20:item,home 100:home", 2, cost)
+  expect Comparison.run(app).rejects_new_plan() == (cost > 500)
 }
 
 test "a wrong answer from the Rust module is refused" {

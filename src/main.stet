@@ -7,6 +7,7 @@ import json
 import ./app { App, Description }
 import ./comparison { Comparison }
 import ./manifest { Manifest }
+import ./replay { Replay }
 import ./rules { keeps_rules, rules_are_kept }
 
 // Regroups a web application's modules into shared downloads, and prints a manifest as JSON.
@@ -31,6 +32,15 @@ fn as_json(manifest: Manifest) -> Text {
   claim json.try_decode<Manifest>(result) == manifest
 
   "{json.pretty(json.encode(manifest))}\n"
+}
+
+fn rejection_reason(old_replay: Replay, new_replay: Replay) -> Text {
+  extra_bytes = new_replay.bytes - old_replay.bytes
+  bytes = extra_bytes.abs().with_noun("byte")
+  if extra_bytes > 0 { return "fetches {bytes} more" }
+
+  requests = (new_replay.requests - old_replay.requests).with_noun("request")
+  "saves {bytes} but takes {requests} more"
 }
 
 fn run(options: Options) {
@@ -64,9 +74,8 @@ fn run(options: Options) {
   }
 
   if comparison.rejects_new_plan() {
-    extra =
-      (comparison.new_way.replay.bytes - comparison.old_way.replay.bytes).with_noun("byte", "bytes")
-    io.print_error("regroup: kept the old plan, since the new one fetches {extra} more")
+    reason = rejection_reason(comparison.old_way.replay, comparison.new_way.replay)
+    io.print_error("regroup: kept the old plan, since the new one {reason}")
   }
 }
 

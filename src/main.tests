@@ -119,6 +119,79 @@ test "real visitors don't fetch the FAQ to save an unvisited help page a request
   })
 }
 
+const kept_old_plan = "regroup: kept the old plan, since the new one"
+
+test "a plan that saves no bytes and takes more requests is rejected" with scenarios {
+  modules = "search:500 badge:100 payment:5000 framework:2000"
+  screens =
+    "catalog:search,framework account:badge,framework checkout:search,badge,payment,framework"
+  visits = "1:checkout,catalog 1:catalog,account 50:checkout 10:account"
+  with_tool(() => {
+    expect regroup(modules, screens, visits) == [
+      "new_rejected: 416200 bytes in 113 to 416200 bytes in 114",
+      "search,badge,framework:2600 payment:5000",
+      "catalog:0 2500/2600 2600/7600",
+      "account:0 2100/2600 26000/21000",
+      "checkout:0,1 7600/7600 387600/387600",
+      "{kept_old_plan} saves 0 bytes but takes 1 request more",
+    ]
+  })
+}
+
+fn regroup_store(cost: Int) -> List<Text> {
+  screens = "home:framework checkout:gallery,framework,payment product:gallery,framework"
+  visits = "50:checkout 20:product,home 100:home"
+  regroup("gallery:200 framework:400 payment:500", screens, visits, cost)
+}
+
+test "a plan whose extra requests are worth more than its saved bytes is rejected" with scenarios {
+  with_tool(() => {
+    expect regroup_store(cost: 1000) == [
+      "new_rejected: 127000 bytes in 220 to 117000 bytes in 240",
+      "gallery,framework:600 payment:500",
+      "home:0 400/600 60000/40000",
+      "checkout:0,1 1100/1100 55000/55000",
+      "product:0 600/600 12000/22000",
+      "{kept_old_plan} saves 10,000 bytes but takes 20 requests more",
+    ]
+  })
+}
+
+test "a plan that costs the same ships" with scenarios {
+  with_tool(() => {
+    expect regroup_store(cost: 500) == [
+      "new_accepted: 127000 bytes in 220 to 117000 bytes in 240",
+      "gallery,payment:700 framework:400",
+      "home:1 400/400 60000/40000",
+      "checkout:0,1 1100/1100 55000/55000",
+      "product:0,1 600/1100 12000/22000",
+    ]
+  })
+}
+
+test "a lower cost doesn't excuse more bytes" with scenarios {
+  modules = "framework:100 prices:150 payment:200 export:400"
+  screens = "report:framework,prices,export checkout:framework,prices,payment home:framework"
+  with_tool(() => {
+    expect regroup(modules, screens, "30:checkout 20:home") == [
+      "new_rejected: 18500 bytes in 80 to 22500 bytes in 50",
+      "framework,prices:250 payment:200 export:400",
+      "report:0,2 650/650 0/0",
+      "checkout:0,1 450/450 13500/13500",
+      "home:0 100/250 5000/9000",
+      "{kept_old_plan} fetches 4,000 bytes more",
+    ]
+  })
+}
+
+test "a rejection's reason has commas and singular nouns, and more bytes come first" {
+  old_replay = Replay { bytes: 5, requests: 5, bytes_by_screen: [] }
+  expect rejection_reason(old_replay, Replay { ..old_replay, bytes: 4, requests: 1205 })
+    == "saves 1 byte but takes 1,200 requests more"
+  expect rejection_reason(old_replay, Replay { ..old_replay, bytes: 6, requests: 1205 })
+    == "fetches 1 byte more"
+}
+
 test "an empty application has an empty manifest" with scenarios {
   with_tool(() => {
     run = run_command("", input: `{"request_limit":1,"modules":[],"screens":[],"visits":[]}`)

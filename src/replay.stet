@@ -40,6 +40,12 @@ spec fn requests_for_visit(plan: Plan, visit: Visit, end: Int) -> Int {
   visit.count * range_list(0, end).count(number => is_fetched(plan, visit.screens, number))
 }
 
+// The visits' bytes, plus the application's request cost for each of their requests.
+pub spec fn cost_of(plan: Plan) -> Int {
+  bytes_fetched(plan, plan.app.visits)
+    + plan.app.request_cost * requests_made(plan, plan.app.visits)
+}
+
 // What all the visitors fetch on opening this screen.
 pub spec fn bytes_fetched_on(plan: Plan, visits: [Visit], screen: Int) -> Int {
   visits.sum(visit => bytes_on_screen(plan, visit, screen, plan.bundles.size))

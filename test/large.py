@@ -106,6 +106,8 @@ def check(app):
     assert new == {"bytes": sum(replayed.values()), "requests": requests}
     assert old["bytes"] == sum(each["replayed_bytes"]["old_plan"] for each in screens.values())
     assert new["bytes"] <= old["bytes"]
+    request_cost = app.get("request_cost", 1000)
+    assert new["bytes"] + request_cost * requests <= old["bytes"] + request_cost * old["requests"]
     return new["bytes"] / old["bytes"]
 
 
