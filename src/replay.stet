@@ -36,7 +36,7 @@ pub spec fn requests_made(plan: Plan, visits: [Visit]) -> Int {
   visits.sum(visit => requests_for_visit(plan, visit, plan.bundles.size))
 }
 
-spec fn requests_for_visit(plan: Plan, visit: Visit, end: Int) -> Int {
+pub spec fn requests_for_visit(plan: Plan, visit: Visit, end: Int) -> Int {
   visit.count * range_list(0, end).count(number => is_fetched(plan, visit.screens, number))
 }
 

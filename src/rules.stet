@@ -7,7 +7,7 @@ import ./comparison { Comparison }
 import ./manifest { Manifest, describes, reports_replays }
 import ./grouping { have_same_users, keeps_groups }
 import ./plan { Plan }
-import ./replay { bytes_fetched, bytes_for_visit, is_fetched }
+import ./replay { bytes_fetched, bytes_for_visit, is_fetched, requests_for_visit, requests_made }
 
 pub spec fn keeps_rules(manifest: Manifest, description: Description) -> Bool {
   is_well_formed(manifest, description)
@@ -15,9 +15,11 @@ pub spec fn keeps_rules(manifest: Manifest, description: Description) -> Bool {
     and one_home(manifest, description)
     and nothing_exposed(manifest, description)
     and no_more_bytes(manifest, description)
+    and no_higher_cost(manifest, description)
     and within_limit(manifest, description)
     and groups_stay_together(manifest, description)
     and nothing_extra(manifest, description)
+    and has_right_verdict(manifest, description)
 }
 
 // The screens are the description's, in its order, and a bundle's id is its position.
@@ -77,6 +79,19 @@ spec fn no_more_bytes(manifest: Manifest, description: Description) -> Bool {
   description.visits.sum(visit => visit_bytes(manifest, visit)) <= manifest.replay.old_plan.bytes
 }
 
+// Nor do they cost more.
+spec fn no_higher_cost(manifest: Manifest, description: Description) -> Bool {
+  bytes = description.visits.sum(visit => visit_bytes(manifest, visit))
+  requests = description.visits.sum(visit => visit_requests(manifest, visit))
+  before = manifest.replay.old_plan
+  bytes + description.request_cost * requests
+    <= before.bytes + description.request_cost * before.requests
+}
+
+spec fn visit_requests(manifest: Manifest, visit: VisitDescription) -> Int {
+  visit.count * range_list(0, manifest.bundles.size).count(id => is_opened(manifest, visit, id))
+}
+
 spec fn visit_bytes(manifest: Manifest, visit: VisitDescription) -> Int {
   range_list(0, manifest.bundles.size).sum(id => {
     if 0 <= id < manifest.bundles.size and is_opened(manifest, visit, id) {
@@ -123,10 +138,20 @@ spec fn nothing_extra(manifest: Manifest, description: Description) -> Bool {
     }
 }
 
+// The new plan is rejected exactly when it fetches more bytes, or its extra requests are worth more
+// than the bytes that it saves.
+spec fn has_right_verdict(manifest: Manifest, description: Description) -> Bool {
+  saved_bytes = manifest.replay.old_plan.bytes - manifest.replay.new_plan.bytes
+  extra_requests = manifest.replay.new_plan.requests - manifest.replay.old_plan.requests
+  (manifest.plan is :new_rejected)
+    == (saved_bytes < 0 or extra_requests * description.request_cost > saved_bytes)
+}
+
 pub proof fn rules_are_kept(description: Description, comparison: Comparison, manifest: Manifest) {
   require comparison.old_way.plan.app.matches(description)
   require describes(manifest, comparison.shipped())
   require reports_replays(manifest, comparison.old_way.plan, comparison.new_way.plan)
+  require (manifest.plan is :new_rejected) == comparison.rejects_new_plan()
   claim keeps_rules(manifest, description)
 
   plan = comparison.shipped()

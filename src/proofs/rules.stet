@@ -111,9 +111,13 @@ proof fn visits_fetch_the_same(manifest: Manifest, plan: Plan, description: Desc
   require is_manifest_of(manifest, plan, description)
   claim description.visits.sum(visit => visit_bytes(manifest, visit))
     == bytes_fetched(plan, plan.app.visits)
+  claim description.visits.sum(visit => visit_requests(manifest, visit))
+    == requests_made(plan, plan.app.visits)
 
   prove every at, visit in description.visits {
     visit_bytes(manifest, visit) == bytes_for_visit(plan, plan.app.visits[at], plan.bundles.size)
+      and visit_requests(manifest, visit)
+        == requests_for_visit(plan, plan.app.visits[at], plan.bundles.size)
   } by {
     prove every screen, entry in manifest.screens {
       visit.screens.has(entry.name)
@@ -128,6 +132,11 @@ proof fn visits_fetch_the_same(manifest: Manifest, plan: Plan, description: Desc
   prove every n in 0..=description.visits.size {
     description.visits[..n].sum(visit => visit_bytes(manifest, visit))
       == bytes_fetched(plan, plan.app.visits[..n])
+  }
+
+  prove every n in 0..=description.visits.size {
+    description.visits[..n].sum(visit => visit_requests(manifest, visit))
+      == requests_made(plan, plan.app.visits[..n])
   }
 }
 
