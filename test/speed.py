@@ -34,7 +34,7 @@ def with_empty_modules():
     """Every other group would like to merge with the same empty one, since that wastes nothing."""
     rng = random.Random(1)
     modules = [(0 if rng.random() < 0.3 else rng.randint(1000, 9000),
-                rng.sample(range(24), rng.randint(1, 24))) for _ in range(4000)]
+                rng.sample(range(24), rng.randint(1, 24))) for _ in range(10_000)]
     visits = [([at], 10**6 // (at + 1)**2) for at in range(24)]
     return describe(modules, 24, visits, request_limit=len(modules))
 
