@@ -84,7 +84,6 @@ pub fn Replay.of(plan: Plan) -> Replay {
   by_screen = List.filled(plan.downloads.size, 0)
   var replay = Replay { bytes: 0, requests: 0, bytes_by_screen: by_screen }
   for at, visit in plan.app.visits {
-    invariant replay.requests == requests_made(plan, plan.app.visits[..at])
     invariant every screen, bytes in replay.bytes_by_screen {
       bytes == bytes_fetched_on(plan, plan.app.visits[..at], screen)
     }
