@@ -16,6 +16,11 @@ A plan's *cost* is its replayed bytes, plus `request_cost` for each replayed req
    together.
 7. A screen fetches only bundles that hold a module that it needs, each once.
 8. Saving requests never raises the real visitors' cost, and is never the reason for a rejection.
+9. From release to release, an id never comes to name different code. It's kept exactly while its
+   bundle is unchanged, and is never used again.
+10. Planning the same description against its own manifest, with nothing edited, changes no bundle and
+    no id.
+11. Whatever the last manifest says, the plan that ships keeps rules 1 to 8.
 
 ## Other rules
 - The request limit is the most bundles that one screen may need, on an empty cache.
@@ -48,5 +53,26 @@ A plan's *cost* is its replayed bytes, plus `request_cost` for each replayed req
   once.
 - A description is refused if its totals could pass 2^63 - 1, as they would if every visitor fetched
   every module by its own request.
-- The same description always gives the same manifest. Bundles are numbered by their first modules, so
-  an id can change when the description does.
+- The same description, with the same last manifest if any, always gives the same manifest. Bundles are
+  in the order of their first modules. Without `--last` they're numbered from 0, so an id can change
+  when the description does.
+
+With `--last`:
+- A bundle is *unchanged* if the last release had one with the same modules, in any order, the same
+  `bytes` and the same `public`, and none of its modules is marked `edited`.
+- A group's *home* is, of the last bundles that held any of its modules, the one that held most of its
+  bytes at today's sizes, with ties to the lowest id. A group of only new modules has none, and nor has
+  the group that no screen needs.
+- The *carried* plan joins the groups of the same kind that have the same home, and then meets the
+  limit. It makes no merges to save requests. The *fresh* plan is what would ship without the option.
+- A plan's *release cost* is `returning_percent` times the cost of its replay without the unchanged
+  bundles, plus (100 - `returning_percent`) times its usual cost.
+- The carried plan ships, as the manifest's new plan, exactly when its release cost is no higher than
+  the fresh plan's and it wouldn't be rejected as a new plan.
+- The bundles that aren't unchanged are numbered in order from the last `next_id`, or else from after
+  the highest id, or else from 0.
+- Ids overflow if the `next_id` to print would pass 2^63 - 1. Only the plan that ships uses up ids.
+- In the last manifest, a field that isn't read may hold anything, also inside a bundle. A `next_id` of
+  null is refused. So is a repeated module, even within one bundle, or if it's gone today.
+- If both the description and the last manifest are at fault, the description is reported.
+- A `returning_percent` outside 0 to 100 is refused, even without the option.
