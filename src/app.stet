@@ -4,6 +4,7 @@ import json { Json }
 
 pub type Amount = Int where it >= 0
 pub type Positive = Int where it >= 1
+pub type Percent = Int where 0 <= it <= 100
 type Name = Text where not it.is_empty(), "can't be empty"
 
 // About what the headers of a request and its response weigh.
@@ -12,12 +13,14 @@ const default_request_cost = 1000
 pub data Description {
   request_limit: Positive,
   request_cost: Amount = default_request_cost,
+  returning_percent: Percent = 50,
   modules: List<Module>,
   screens: List<ScreenDescription>,
   visits: List<VisitDescription>,
 }
 
-pub data Module { name: Name, bytes: Amount, admin_only: Bool = false }
+// `edited` says that its code has changed since the last release.
+pub data Module { name: Name, bytes: Amount, admin_only: Bool = false, edited: Bool = false }
 
 // `admin` has no default, since leaving it out by mistake would publish the screen's code.
 pub data ScreenDescription { name: Name, admin: Bool, modules: List<Text> }
@@ -32,7 +35,8 @@ pub data Visit { screens: List<Size>, count: Positive }
 
 pub type App {
   pub readonly request_limit: Positive,
-  pub readonly request_cost: Amount,  // How many wasted bytes are as bad as one more request.
+  pub readonly request_cost: Amount,        // How many wasted bytes are as bad as one more request.
+  pub readonly returning_percent: Percent,  // The visitors who have the last release's bundles.
   pub readonly modules: List<Module>,
   pub readonly screens: List<Screen>,
   pub readonly visits: List<Visit>,
@@ -61,6 +65,7 @@ pub spec fn has_public_user(screens: [Screen], needed: Int) -> Bool {
 pub spec fn App.matches(self, description: Description) -> Bool {
   @request_limit == description.request_limit
     and @request_cost == description.request_cost
+    and @returning_percent == description.returning_percent
     and @modules == description.modules
     and screens_match(@screens, description)
     and visits_match(@visits, description)
@@ -192,6 +197,7 @@ pub fn App.new(description: Description) -> App {
   App {
     request_limit: description.request_limit,
     request_cost: description.request_cost,
+    returning_percent: description.returning_percent,
     modules: description.modules,
     screens,
     visits,

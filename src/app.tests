@@ -32,6 +32,25 @@ test "names become positions, and defaults are filled in" {
   expect app.visits == [Visit { screens: [0, 1, 0], count: 7 }, Visit { screens: [], count: 1 }]
 }
 
+fn blog_with_percent(percent: Str) -> App {
+  blog_with(`"request_limit"`, `"returning_percent": ` + percent + `, "request_limit"`)
+}
+
+test "half of the visitors are returning, unless another whole percentage is given" {
+  expect App.read(blog).returning_percent == 50
+  percent = each(0, 100)
+  expect blog_with_percent("{percent}").returning_percent == percent
+  expect blog_with_percent(each("-1", "101", "2.5")) fails json.Error {
+    path: "returning_percent",
+    ..,
+  }
+}
+
+test "only a marked module is edited" {
+  app = blog_with(`"bytes": 20`, `"bytes": 20, "edited": true`)
+  expect app.modules.map(each => each.edited) == [false, true, false, false]
+}
+
 test "only what a public screen needs is public" {
   expect App.read(blog).is_public == [true, false, false, false]
 }
