@@ -1,6 +1,8 @@
 // Makes the old plan and the new one, replays both, and decides which of them ships.
 import ./app { App }
 import ./grouping { is_grouped_by_users, keeps_groups }
+import ./homes { join_by_home }
+import ./last { LastRelease }
 import ./merging
 import ./old_bundler { Group, OldBundler }
 import ./plan { BadProposal, Plan, groups_alike }
@@ -31,8 +33,13 @@ fn Candidate.cost(self) -> Int {
   @replay.bytes + @plan.app.request_cost * @replay.requests
 }
 
-pub type Comparison { pub readonly old_way: Candidate, pub readonly new_way: Candidate }
+pub type Comparison {
+  pub readonly groups: Plan,  // The first grouping.
+  pub readonly old_way: Candidate,
+  pub readonly new_way: Candidate,
+}
   claim identical(@old_way.plan.app, @new_way.plan.app)
+  claim identical(@old_way.plan.app, @groups.app) and keeps_groups(@groups)
 
 pub fn Comparison.run(app: App) -> Comparison {
   claim if succeeds { identical(result.old_way.plan.app, app) }
@@ -52,7 +59,12 @@ pub fn Comparison.run(app: App) -> Comparison {
   groups = first_grouping(app)
   old_way = Candidate.new(old_plan(groups))
   new_way = Candidate.new(new_plan(groups, old_way.replay.bytes))
-  Comparison { old_way, new_way }
+  Comparison { groups, old_way, new_way }
+}
+
+// The same comparison, with the plan that's carried over from the last release as its new plan.
+pub fn Comparison.carried_from(self, last: LastRelease) -> Comparison {
+  Comparison { ..self, new_way: Candidate.new(carried_plan(@groups, last)) }
 }
 
 fn first_grouping(app: App) -> Plan {
@@ -102,6 +114,16 @@ fn new_plan(take groups: Plan, old_bytes: Int) -> Plan {
 
   fitted = groups.merged(merging.meet_limit(groups))
   fitted.merged(merging.save_requests(fitted, old_bytes - Replay.of(fitted).bytes))
+}
+
+fn carried_plan(take groups: Plan, last: LastRelease) -> Plan {
+  proved require keeps_groups(groups)
+  claim if succeeds {
+    identical(result.app, old groups.app) and keeps_groups(result)
+  }
+
+  joined = groups.merged(join_by_home(groups, last))
+  joined.merged(merging.meet_limit(joined))
 }
 
 pub fn Comparison.rejects_new_plan(self) -> Bool {

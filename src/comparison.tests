@@ -1,4 +1,4 @@
-import ./samples { Shape, random_app, sketch }
+import ./samples { Shape, last_release, random_app, sketch }
 
 fn dashboard(limit: Int = 2) -> App {
   screens = "all:map,chart,table trip:map stats:chart,table sheet:table"
@@ -85,6 +85,20 @@ test "the new plan is rejected as soon as its cost is higher" {
   screens = "home:core pay:gallery,core,payment item:gallery,core"
   app = sketch("gallery:200 core:400 payment:500", screens, "50:pay 20:item,home 100:home", 2, cost)
   expect Comparison.run(app).rejects_new_plan() == (cost > 500)
+}
+
+test "the carried plan joins groups by their homes, and then meets the limit" {
+  app = dashboard()
+  fresh = Comparison.run(app)
+  expect fresh.carried_from(last_release("0:510:map,table")).new_way.plan.bundle_of == [0, 1, 0]
+  expect fresh.carried_from(last_release("")).new_way.plan.bundle_of == [0, 1, 1]
+}
+
+test "the carried plan makes no merge to save requests" {
+  app = sketch("cart:5 pay:6", "one:cart two:pay", "9:one,two", cost: 10)
+  fresh = Comparison.run(app)
+  expect fresh.new_way.plan.bundle_of == [0, 0]
+  expect fresh.carried_from(last_release("")).new_way.plan.bundle_of == [0, 1]
 }
 
 test "a wrong answer from the Rust module is refused" {

@@ -42,6 +42,9 @@ pub fn LastRelease.new(manifest: LastManifest) -> LastRelease {
   LastRelease { bundles: manifest.bundles, next_id: first_unused_id(manifest), holders }
 }
 
+// Returns the position of the bundle that held the module, or none if the module is new.
+pub fn LastRelease.holder_of(self, name: Str) -> Size? { @holders.get(name) }
+
 fn check_ids(bundles: [LastBundle]) {
   var ids = Set<Int>()
   for bundle in bundles {

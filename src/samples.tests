@@ -1,6 +1,7 @@
 // Applications for the other tests.
 import random
 import ./app { App, Description, Module, ScreenDescription, VisitDescription }
+import ./last { LastBundle, LastManifest, LastRelease }
 
 // Builds an application from short lists, such as "core:100 cart:20" for the modules,
 // "home:core !staff:core,bans" for the screens, where ! marks an administrator's, and
@@ -22,6 +23,26 @@ pub fn describe(modules: Str, screens: Str, visits: Str, limit: Int, cost: Int) 
     visits: entries(visits)
       .map(((count, opened)) => VisitDescription { screens: names(opened), count: number(count) }),
   }
+}
+
+// Builds a last release from a list such as "0:120:core,cart !4:3:bans", which has each bundle's
+// id, bytes and modules. A ! marks one that isn't public.
+pub fn last_release(bundles: Str, next_id: Int? = none) -> LastRelease {
+  LastRelease.new(last_manifest(bundles, next_id))
+}
+
+pub fn last_manifest(bundles: Str, next_id: Int? = none) -> LastManifest {
+  listed = entries(bundles).map(((id, rest)) => {
+    (bytes, modules) = rest.cut(':')
+    LastBundle {
+      id: number(id.trim_prefix("!")),
+      public: not id.starts_with("!"),
+      bytes: number(bytes),
+      modules: names(modules else ""),
+    }
+  })
+
+  LastManifest { bundles: listed, next_id }
 }
 
 fn entries(list: Str) -> List<(Text, Text)> {
@@ -73,6 +94,26 @@ pub fn random_app(seed: u32, shape: Shape) -> App {
   limit = lowest_limit + rng.below(4)
   description = describe(modules, screens, visits, limit, [0, 5, 100, 5000][rng.below(4)])
   App.new(if shape is :heavy { scaled_up(description, 3.pow(rng.below(20))) } else { description })
+}
+
+// A last release that scatters the application's modules over a few bundles, with no regard for the
+// rules. Some modules are new since then, some are gone, and some sizes and kinds are out of date.
+pub fn random_last(seed: u32, app: App) -> LastRelease {
+  var rng = random.new(~seed), ids = [0, 1, 2, 5, 8, 9, 11, 20]
+  rng.shuffle(edit ids)
+  var bundles = ids[..1 + rng.below(8)].map(id => {
+    LastBundle { id, public: rng.below(3) > 0, bytes: 0, modules: [] }
+  })
+
+  for each in app.modules {
+    if rng.below(6) == 0 { continue }
+    edit holder = bundles[rng.below(bundles.size)]
+    holder.modules.insert(rng.below(holder.modules.size + 1), each.name)
+    if rng.below(8) > 0 { holder.bytes += each.bytes }
+  }
+
+  if rng.below(3) == 0 { bundles[0].modules.push("gone") }
+  LastRelease.new(LastManifest { bundles, next_id: if rng.below(2) == 0 { 30 } else { none } })
 }
 
 fn scaled_up(take small: Description, count_factor: Int) -> Description {
