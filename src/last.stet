@@ -72,4 +72,4 @@ fn first_unused_id(manifest: LastManifest) -> Amount {
   next_id
 }
 
-fn id_after(id: Amount) -> Amount { id.checked_add(1) else fail LastProblem.out_of_ids }
+pub fn id_after(id: Amount) -> Amount { id.checked_add(1) else fail LastProblem.out_of_ids }

@@ -3,9 +3,9 @@ import random
 import ./app { App, Description, Module, ScreenDescription, VisitDescription }
 import ./last { LastBundle, LastManifest, LastRelease }
 
-// Builds an application from short lists, such as "core:100 cart:20" for the modules,
-// "home:core !staff:core,bans" for the screens, where ! marks an administrator's, and
-// "9:home,staff" for the visits.
+// Builds an application from short lists, such as "core:100 *cart:20" for the modules, where *
+// marks an edited one, "home:core !staff:core,bans" for the screens, where ! marks an
+// administrator's, and "9:home,staff" for the visits.
 pub fn sketch(modules: Str, screens: Str, visits: Str = "", limit: Int = 9, cost: Int = 0) -> App {
   App.new(describe(modules, screens, visits, limit, cost))
 }
@@ -14,7 +14,11 @@ pub fn describe(modules: Str, screens: Str, visits: Str, limit: Int, cost: Int) 
   Description {
     request_limit: limit,
     request_cost: cost,
-    modules: entries(modules).map(((name, bytes)) => Module { name, bytes: number(bytes) }),
+    modules: entries(modules).map(((name, bytes)) => Module {
+      name: name.trim_prefix("*"),
+      bytes: number(bytes),
+      edited: name.starts_with("*"),
+    }),
     screens: entries(screens).map(((name, needs)) => ScreenDescription {
       name: name.trim_prefix("!"),
       admin: name.starts_with("!"),
