@@ -142,5 +142,9 @@ pub fn Comparison.shipped(self) -> read Plan {
   claim bytes_fetched(result, result.app.visits) <= bytes_fetched(@old_way.plan, result.app.visits)
   claim cost_of(result) <= cost_of(@old_way.plan)
 
-  if @rejects_new_plan() { @old_way.plan } else { @new_way.plan }
+  @shipped_way().plan
+}
+
+pub fn Comparison.shipped_way(self) -> read Candidate {
+  if @rejects_new_plan() { @old_way } else { @new_way }
 }

@@ -2,7 +2,7 @@
 import json { Json }
 import ./comparison { Comparison }
 import ./plan { Plan }
-import ./replay { Replay, bytes_fetched, bytes_fetched_on, requests_made }
+import ./replay { Replay, Totals, bytes_fetched, bytes_fetched_on, requests_made }
 
 pub data Manifest {
   plan: Verdict,
@@ -13,7 +13,6 @@ pub data Manifest {
 
 pub type Verdict = new_accepted | new_rejected
 pub data Both<T> { old_plan: T, new_plan: T }
-pub data Totals { bytes: Int, requests: Int }
 pub data BundleEntry { id: Size, public: Bool, bytes: Int, modules: List<Text> }
 
 pub data ScreenEntry {

@@ -6,6 +6,8 @@ import ./plan { Plan }
 // Totals over all visitors. A bundle's bytes count toward the screen that first fetches it.
 pub data Replay { bytes: Int, requests: Int, bytes_by_screen: List<Int> }
 
+pub data Totals { bytes: Int, requests: Int }
+
 // Every figure is the right one for this plan, and the screens' bytes add up to the total.
 pub spec fn Replay.is_of(self, plan: Plan) -> Bool {
   @bytes == bytes_fetched(plan, plan.app.visits)
@@ -119,6 +121,22 @@ fn Replay.add_visit(edit self, plan: Plan, visit: Visit) {
     @bytes_by_screen[screen] += bytes
     @requests += visit.count
   }
+}
+
+// Replays the visits as if every visitor started with some of the bundles.
+pub fn replay_with_cache(plan: Plan, is_cached: [Bool]) -> Totals {
+  require is_cached.size == plan.bundles.size
+
+  var totals = Totals { bytes: 0, requests: 0 }
+  for visit in plan.app.visits {
+    for number, fetcher in first_fetchers(plan, visit.screens) {
+      if fetcher is none or is_cached[number] { continue }
+      totals.bytes += visit.count * plan.bundles[number].bytes
+      totals.requests += visit.count
+    }
+  }
+
+  totals
 }
 
 // Returns, for each bundle, the first of the opened screens that fetches it.
