@@ -1,4 +1,4 @@
-// regroup [FILE]
+// regroup [--last MANIFEST] [FILE]
 //
 // Reads an application's description, and prints the manifest of its bundles.
 import cli
@@ -6,16 +6,20 @@ import io
 import json
 import ./app { App, Description }
 import ./comparison { Comparison }
+import ./last { LastProblem, LastRelease }
 import ./manifest { Manifest }
+import ./plan { BadProposal }
+import ./release { Release }
 import ./replay { Replay }
 import ./rules { keeps_rules, rules_are_kept }
 
 // Regroups a web application's modules into shared downloads, and prints a manifest as JSON.
 data Options {
   file: cli.FileOrDash?,  // the modules, screens and visits, as JSON (default: standard input)
+  last: cli.File?,        // the last release's manifest, whose bundles and ids may be kept
 }
 
-Options is cli.Cli { file as "FILE" }
+Options is cli.Cli { file as "FILE", last as "--last MANIFEST" }
 
 type FailureCode = u8 where it != 0
 type Failure { exit_code: FailureCode, message: LogLine }
@@ -26,6 +30,19 @@ fn read_app(file: cli.FileOrDash?) -> App {
   }
 
   App.read(source) catch e { fail Failure { exit_code: 1, message: "{e}" } }
+}
+
+fn read_last(file: cli.File) -> LastRelease {
+  source = io.reader(file.path()).read_all() catch e { fail last_failure(2, "{e}") }
+  LastRelease.read(source) catch e { fail last_failure(1, "{e}") }
+}
+
+fn last_failure(exit_code: FailureCode, reason: LogLine) -> Failure {
+  Failure { exit_code, message: "can't use the last manifest: {reason}" }
+}
+
+fn bundler_bug(problem: BadProposal) -> Failure {
+  Failure { exit_code: 4, message: "this is a bug: a bundler's proposal {problem.message}" }
 }
 
 fn as_json(manifest: Manifest) -> Text {
@@ -58,17 +75,30 @@ fn run(options: Options) {
   }
 
   app = read_app(options.file)
-  comparison = Comparison.run(app) catch e {
-    fail Failure { exit_code: 4, message: "this is a bug: a bundler's proposal {e.message}" }
-  }
+  last = options.last.map(file => read_last(file))
+  fresh = Comparison.run(app) catch e { fail bundler_bug(e) }
+  if last is some(earlier) {
+    release = Release.new(fresh, earlier) catch e {
+      fail match e {
+        BadProposal(problem) => bundler_bug(problem)
+        LastProblem(problem) => last_failure(1, "{problem}")
+      }
+    }
 
-  manifest = Manifest.new(comparison)
-  prove every description: Description {
-    if app.matches(description) { keeps_rules(manifest, description) }
-  } by {
-    rules_are_kept(description, comparison, manifest)
-  }
+    publish(Manifest.of_release(release), release.comparison)
+  } else {
+    manifest = Manifest.new(fresh)
+    prove every description: Description {
+      if app.matches(description) { keeps_rules(manifest, description) }
+    } by {
+      rules_are_kept(description, fresh, manifest)
+    }
 
+    publish(manifest, fresh)
+  }
+}
+
+fn publish(manifest: Manifest, comparison: Comparison) {
   io.write_stdout(as_json(manifest)) catch e {
     fail Failure { exit_code: 3, message: "the manifest is incomplete: {e}" }
   }

@@ -1,7 +1,9 @@
 // The command's output: the plan that ships, by name, and what the replay found.
 import json { Json }
+import ./app { Amount }
 import ./comparison { Comparison }
 import ./plan { Plan }
+import ./release { Decision, Release }
 import ./replay { Replay, Totals, bytes_fetched, bytes_fetched_on, requests_made }
 
 pub data Manifest {
@@ -9,15 +11,17 @@ pub data Manifest {
   replay: Both<Totals>,
   bundles: List<BundleEntry>,
   screens: List<ScreenEntry>,
+  release: Decision? = none,  // This and next_id are only there with a last release.
+  next_id: Amount? = none,
 }
 
 pub type Verdict = new_accepted | new_rejected
 pub data Both<T> { old_plan: T, new_plan: T }
-pub data BundleEntry { id: Size, public: Bool, bytes: Int, modules: List<Text> }
+pub data BundleEntry { id: Amount, public: Bool, bytes: Int, modules: List<Text> }
 
 pub data ScreenEntry {
   name: Text,
-  bundles: List<Size>,
+  bundles: List<Amount>,
   needed_bytes: Int,  // The size of the screen's own modules.
   fetched_bytes: Int,  // The size of its bundles, which is what it fetches on an empty cache.
   replayed_bytes: Both<Int>,  // What all the visitors fetched on opening it.
@@ -25,25 +29,30 @@ pub data ScreenEntry {
 
 pub Manifest is Json
 
+pub spec fn Manifest.ids(self) -> [Amount] { @bundles.map(bundle => bundle.id) }
+
 // The manifest lists exactly the plan's bundles and downloads, so it keeps the plan's rules.
 pub spec fn describes(manifest: Manifest, plan: Plan) -> Bool {
-  lists_bundles(manifest.bundles, plan) and lists_screens(manifest.screens, plan)
+  ids = manifest.ids()
+  ids.size == plan.bundles.size
+    and lists_bundles(manifest.bundles, plan, ids)
+    and lists_screens(manifest.screens, plan, ids)
 }
 
-spec fn lists_bundles(entries: [BundleEntry], plan: Plan) -> Bool {
+spec fn lists_bundles(entries: [BundleEntry], plan: Plan, ids: [Amount]) -> Bool {
   entries.size == plan.bundles.size and every number, bundle in plan.bundles {
     entry = entries[number]
-    entry.id == number
+    entry.id == ids[number]
       and entry.public == bundle.is_public
       and entry.bytes == bundle.bytes
       and entry.modules == bundle.modules.map(member => plan.app.modules[member].name)
   }
 }
 
-spec fn lists_screens(entries: [ScreenEntry], plan: Plan) -> Bool {
+spec fn lists_screens(entries: [ScreenEntry], plan: Plan, ids: [Amount]) -> Bool {
   entries.size == plan.app.screens.size and every at, screen in plan.app.screens {
     entries[at].name == screen.name
-      and entries[at].bundles == plan.downloads[at]
+      and entries[at].bundles == plan.downloads[at].map(number => ids[number])
       and entries[at].needed_bytes == screen.needs.sum(needed => plan.app.modules[needed].bytes)
       and entries[at].fetched_bytes == plan.downloads[at].sum(number => plan.bundles[number].bytes)
   }
@@ -72,8 +81,22 @@ spec fn reports(total: Totals, by_screen: [Int], plan: Plan) -> Bool {
     }
 }
 
+// With no last release, a bundle's id is its position.
 pub fn Manifest.new(comparison: Comparison) -> Manifest {
-  claim describes(result, comparison.shipped())
+  with_ids(comparison, List.filled_by(comparison.shipped().bundles.size, number => Amount(number)))
+}
+
+pub fn Manifest.of_release(release: Release) -> Manifest {
+  Manifest {
+    ..with_ids(release.comparison, release.numbering.ids),
+    release: release.decision,
+    next_id: release.numbering.next_id,
+  }
+}
+
+fn with_ids(comparison: Comparison, ids: [Amount]) -> Manifest {
+  require ids.size == comparison.shipped().bundles.size
+  claim describes(result, comparison.shipped()) and result.ids() == ids
   claim (result.plan is :new_rejected) == comparison.rejects_new_plan()
   claim reports_replays(result, comparison.old_way.plan, comparison.new_way.plan)
 
@@ -82,18 +105,20 @@ pub fn Manifest.new(comparison: Comparison) -> Manifest {
   Manifest {
     plan: if comparison.rejects_new_plan() { :new_rejected } else { :new_accepted },
     replay: Both { old_plan: totals(old_replay), new_plan: totals(new_replay) },
-    bundles: bundle_entries(comparison.shipped()),
-    screens: screen_entries(comparison.shipped(), old_replay, new_replay),
+    bundles: bundle_entries(comparison.shipped(), ids),
+    screens: screen_entries(comparison.shipped(), ids, old_replay, new_replay),
   }
 }
 
 fn totals(replay: Replay) -> Totals { Totals { bytes: replay.bytes, requests: replay.requests } }
 
-fn bundle_entries(plan: Plan) -> List<BundleEntry> {
-  claim lists_bundles(result, plan)
+fn bundle_entries(plan: Plan, ids: [Amount]) -> List<BundleEntry> {
+  require ids.size == plan.bundles.size
+  claim lists_bundles(result, plan, ids)
 
   var entries = List<BundleEntry>()
-  for id, bundle in plan.bundles {
+  for number, bundle in plan.bundles {
+    id = ids[number]
     modules = bundle.modules.map(member => plan.app.modules[member].name)
     entries.push(BundleEntry { id, public: bundle.is_public, bytes: bundle.bytes, modules })
   }
@@ -101,10 +126,16 @@ fn bundle_entries(plan: Plan) -> List<BundleEntry> {
   entries
 }
 
-fn screen_entries(plan: Plan, old_replay: Replay, new_replay: Replay) -> List<ScreenEntry> {
+fn screen_entries(
+  plan: Plan,
+  ids: [Amount],
+  old_replay: Replay,
+  new_replay: Replay,
+) -> List<ScreenEntry> {
+  require ids.size == plan.bundles.size
   require old_replay.bytes_by_screen.size == plan.app.screens.size
   require new_replay.bytes_by_screen.size == plan.app.screens.size
-  claim lists_screens(result, plan)
+  claim lists_screens(result, plan, ids)
   claim result.map(each => each.replayed_bytes.old_plan) == old_replay.bytes_by_screen
   claim result.map(each => each.replayed_bytes.new_plan) == new_replay.bytes_by_screen
 
@@ -112,7 +143,7 @@ fn screen_entries(plan: Plan, old_replay: Replay, new_replay: Replay) -> List<Sc
   for at, screen in plan.app.screens {
     entries.push(ScreenEntry {
       name: screen.name,
-      bundles: plan.downloads[at],
+      bundles: plan.downloads[at].map(number => ids[number]),
       needed_bytes: screen.needs.sum(needed => plan.app.modules[needed].bytes),
       fetched_bytes: plan.downloads[at].sum(number => plan.bundles[number].bytes),
       replayed_bytes: Both {
