@@ -68,7 +68,7 @@ pub type Shape =
 
 // An application with up to 12 modules and 6 screens, of which the last two are an
 // administrator's. Sizes and counts come from short lists, so that there are zeros and ties.
-pub fn random_app(seed: u32, shape: Shape) -> App {
+pub fn random_description(seed: u32, shape: Shape) -> Description {
   var rng = random.new(seed)
   module_count = rng.below(13)
   screen_count = 1 + rng.below(6)
@@ -97,8 +97,10 @@ pub fn random_app(seed: u32, shape: Shape) -> App {
   lowest_limit = if screen_count > 4 { 2 } else { 1 }
   limit = lowest_limit + rng.below(4)
   description = describe(modules, screens, visits, limit, [0, 5, 100, 5000][rng.below(4)])
-  App.new(if shape is :heavy { scaled_up(description, 3.pow(rng.below(20))) } else { description })
+  if shape is :heavy { scaled_up(description, 3.pow(rng.below(20))) } else { description }
 }
+
+pub fn random_app(seed: u32, shape: Shape) -> App { App.new(random_description(seed, shape)) }
 
 // A last release that scatters the application's modules over a few bundles, with no regard for the
 // rules. Some modules are new since then, some are gone, and some sizes and kinds are out of date.
