@@ -1,5 +1,6 @@
 #!/usr/bin/env python3
 """Runs the built program on large inputs, and checks each printed manifest against the rules."""
+import itertools
 import json
 import os
 import random
@@ -59,10 +60,21 @@ def heaviest_app():
     }
 
 
-def check(app):
-    run = subprocess.run([os.environ["PROGRAM"]], input=json.dumps(app).encode(),
+def plan(app, last=None):
+    options = []
+    if last is not None:
+        with open("last.json", "w") as file:
+            json.dump(last, file)
+        options = ["--last", "last.json"]
+
+    run = subprocess.run([os.environ["PROGRAM"], *options], input=json.dumps(app).encode(),
                          stdout=subprocess.PIPE, check=True)
     manifest = json.loads(run.stdout)
+    check(app, manifest)
+    return manifest
+
+
+def check(app, manifest):
     assert manifest["plan"] == "new_accepted"
     sizes = {module["name"]: module["bytes"] for module in app["modules"]}
     bundles = {bundle["id"]: bundle for bundle in manifest["bundles"]}
@@ -75,6 +87,7 @@ def check(app):
         assert all((name in public) == bundle["public"] for name in bundle["modules"])
 
     home = {name: number for number, bundle in bundles.items() for name in bundle["modules"]}
+    position = {number: at for at, number in enumerate(bundles)}
     users, home_of_group = {name: set() for name in sizes}, {}
     for screen in app["screens"]:
         for name in screen["modules"]:
@@ -86,7 +99,8 @@ def check(app):
         entry = screens[screen["name"]]
         received = {name for number in entry["bundles"] for name in bundles[number]["modules"]}
         assert received >= set(screen["modules"])
-        assert entry["bundles"] == sorted({home[name] for name in screen["modules"]})
+        assert entry["bundles"] == sorted({home[name] for name in screen["modules"]},
+                                          key=position.get)
         assert screen["admin"] or received <= public
         assert len(entry["bundles"]) <= app["request_limit"]
         assert entry["fetched_bytes"] == sum(sizes[name] for name in received)
@@ -108,8 +122,49 @@ def check(app):
     assert new["bytes"] <= old["bytes"]
     request_cost = app.get("request_cost", 1000)
     assert new["bytes"] + request_cost * requests <= old["bytes"] + request_cost * old["requests"]
-    return new["bytes"] / old["bytes"]
 
 
-assert check(large_app(10_000, 300, 10_000)) < 0.5, "the new plan should at least halve the bytes"
-check(heaviest_app())
+def small_release(app):
+    """Edits five modules, adds one to a screen, and changes the visits' counts a little."""
+    rng = random.Random(2)
+    modules = [dict(module) for module in app["modules"]] + [{"name": "added", "bytes": 4000}]
+    for module in rng.sample(modules, 5):
+        module.update(bytes=module["bytes"] + rng.randrange(2), edited=True)
+
+    first, *others = app["screens"]
+    screens = [{**first, "modules": first["modules"] + ["added"]}, *others]
+    visits = [{**visit, "count": visit["count"] + rng.randrange(2)} for visit in app["visits"]]
+    return {**app, "modules": modules, "screens": screens, "visits": visits}
+
+
+def check_ids(app, manifest, last):
+    def code(bundle):
+        return frozenset(bundle["modules"]), bundle["bytes"], bundle["public"]
+
+    edited = {module["name"] for module in app["modules"] if module.get("edited")}
+    kept = {code(bundle): bundle["id"] for bundle in last["bundles"]
+            if edited.isdisjoint(bundle["modules"])}
+    new_ids = itertools.count(last.get("next_id", len(last["bundles"])))
+    for bundle in manifest["bundles"]:
+        assert bundle["id"] == (kept[code(bundle)] if code(bundle) in kept else next(new_ids))
+    assert manifest["next_id"] == next(new_ids)
+
+
+app = large_app(10_000, 300, 10_000)
+first = plan(app)
+old, new = first["replay"]["old_plan"], first["replay"]["new_plan"]
+assert new["bytes"] < old["bytes"] / 2, "the new plan should at least halve the bytes"
+
+changed = small_release(app)
+second = plan(changed, first)
+check_ids(changed, second, first)
+carried, fresh = second["release"]["carried_plan"], second["release"]["fresh_plan"]
+assert second["release"]["choice"] == "carried"
+assert carried["returning_bytes"] < fresh["returning_bytes"]
+touched = {module["name"] for module in changed["modules"] if module.get("edited")} | {"added"}
+for bundle in second["bundles"]:
+    assert (bundle in first["bundles"]) == touched.isdisjoint(bundle["modules"])
+
+heaviest = heaviest_app()
+for last in [plan(heaviest), {"bundles": [], "next_id": 2**63 - 2}]:
+    check_ids(heaviest, plan(heaviest, last), last)

@@ -23,6 +23,12 @@ expect_exit 0 "$PROGRAM" shop.json
 expect_text out '"plan": "new_accepted"'
 "$PROGRAM" < shop.json | cmp - out
 
+cp out last.json
+expect_exit 0 "$PROGRAM" --last last.json shop.json
+expect_text out '"choice": "carried"'
+expect_exit 2 "$PROGRAM" --last . shop.json
+expect_text err 'the last manifest'
+
 echo '{' > broken.json
 expect_exit 1 "$PROGRAM" broken.json
 
