@@ -1,3 +1,4 @@
+import ./app { App }
 import ./last { LastProblem }
 import ./samples { last_release, sketch }
 

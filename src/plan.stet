@@ -50,6 +50,9 @@ pub type Plan {
   claim every at, screen in @app.screens {
     every number in @downloads[at] { screen.is_admin or @bundles[number].is_public }
   }
+  claim every bundle in @bundles {
+    bundle.modules.size > 0 and bundle.modules.all_distinct(member => member)
+  }
   // A bundle weighs what its modules do.
   claim every bundle in @bundles {
     bundle.bytes == bundle.modules.sum(member => @app.modules[member].bytes)
@@ -71,6 +74,7 @@ pub fn Plan.new(app: App, labels: [Size]) -> Plan {
   if labels.size != app.modules.size { fail BadProposal.wrong_size }
   (bundle_of, count) = renumber(labels)
   bundles = make_bundles(app, list_members(bundle_of, count))
+  prove every bundle in bundles { bundle.modules.size > 0 }
   downloads = list_downloads(app.screens, bundle_of)
   Plan { app, bundles, bundle_of, downloads }
 }
@@ -123,12 +127,14 @@ fn make_bundles(app: App, member_lists: [List<Size>]) -> List<Bundle> {
 fn renumber(labels: [Size]) -> (List<Size>, Size) {
   claim groups_alike(result.0, labels)
   claim every number in result.0 { number < result.1 }
+  claim every number in 0..result.1 { result.0.has(number) }
 
   var numbers = Map<Size, Size>(), renumbered = List<Size>()
   for at, label in labels {
     invariant renumbered.size == at
     invariant every done in 0..at { numbers.get(labels[done]) == renumbered[done] }
     invariant every _, number in numbers { number < numbers.size }
+    invariant every number in 0..numbers.size { renumbered.has(number) }
     invariant every a, first in numbers {
       every b, second in numbers { a == b or first != second }
     }
@@ -143,7 +149,7 @@ fn renumber(labels: [Size]) -> (List<Size>, Size) {
 fn list_members(bundle_of: [Size], count: Size) -> List<List<Size>> {
   claim result.size == count
   claim every members in result {
-    every member in members { member < bundle_of.size }
+    members.all_distinct(member => member) and every member in members { member < bundle_of.size }
   }
 
   claim every number, members in result {
@@ -154,6 +160,10 @@ fn list_members(bundle_of: [Size], count: Size) -> List<List<Size>> {
 
   var lists = List.filled(count, List<Size>())
   for next, its_bundle in bundle_of {
+    invariant every members in lists {
+      members.all_distinct(member => member) and every member in members { member < next }
+    }
+
     // The modules before `next` are each listed once, in their own bundle, and the rest aren't yet.
     invariant every number, members in lists {
       every member, home in bundle_of {

@@ -3,7 +3,7 @@
 import ./app { App }
 import ./comparison { Candidate, Comparison }
 import ./last { LastRelease }
-import ./numbering { Numbering, kept_ids }
+import ./numbering { Numbering, kept_id }
 import ./replay { replay_with_cache }
 
 pub type Choice = carried | fresh
@@ -34,8 +34,9 @@ pub fn Release.new(fresh: Comparison, last: LastRelease) -> Release {
 }
 
 fn Figures.of(candidate: Candidate, last: LastRelease) -> Figures {
-  is_unchanged = kept_ids(candidate.plan, last).map(kept => kept is not none)
-  returning = replay_with_cache(candidate.plan, is_unchanged)
+  plan = candidate.plan
+  is_cached = List.filled_by(plan.bundles.size, number => kept_id(plan, number, last) is not none)
+  returning = replay_with_cache(plan, is_cached)
   Figures {
     bytes: candidate.replay.bytes,
     requests: candidate.replay.requests,
