@@ -64,6 +64,15 @@ pub fn Comparison.run(app: App) -> Comparison {
 
 // The same comparison, with the plan that's carried over from the last release as its new plan.
 pub fn Comparison.carried_from(self, last: LastRelease) -> Comparison {
+  claim if succeeds { identical(result.old_way, @old_way) }
+  claim if succeeds {
+    any carried_plan(start, earlier) returned plan {
+      identical(start, @groups)
+        and identical(earlier, last)
+        and identical(result.new_way.plan, plan)
+    }
+  }
+
   Comparison { ..self, new_way: Candidate.new(carried_plan(@groups, last)) }
 }
 
@@ -146,5 +155,7 @@ pub fn Comparison.shipped(self) -> read Plan {
 }
 
 pub fn Comparison.shipped_way(self) -> read Candidate {
+  claim identical(result, if @rejects_new_plan() { @old_way } else { @new_way })
+
   if @rejects_new_plan() { @old_way } else { @new_way }
 }

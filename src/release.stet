@@ -3,13 +3,33 @@
 import ./app { App }
 import ./comparison { Candidate, Comparison }
 import ./last { LastRelease }
-import ./numbering { Numbering, kept_id }
-import ./replay { replay_with_cache }
+import ./numbering { Numbering, is_unchanged, kept_id }
+import ./plan { Plan }
+import ./replay {
+  bytes_fetched, replay_with_cache, requests_made, uncached_bytes, uncached_requests,
+}
 
 pub type Choice = carried | fresh
 
 // A plan's replay, and then its replay as if every visitor were returning.
 pub data Figures { bytes: Int, requests: Int, returning_bytes: Int, returning_requests: Int }
+
+pub spec fn Figures.is_of(self, plan: Plan, last: LastRelease) -> Bool {
+  @bytes == bytes_fetched(plan, plan.app.visits)
+    and @requests == requests_made(plan, plan.app.visits)
+    and @returning_bytes == uncached_bytes(plan, plan.app.visits, unchanged_bundles(plan, last))
+    and @returning_requests
+      == uncached_requests(plan, plan.app.visits, unchanged_bundles(plan, last))
+}
+
+spec fn unchanged_bundles(plan: Plan, last: LastRelease) -> [Bool] {
+  range_list(0, plan.bundles.size).map(number => is_unchanged(plan, number, last))
+}
+
+pub spec fn Figures.weighed(self, percent: Int, request_cost: Int) -> Int {
+  percent * (@returning_bytes + request_cost * @returning_requests)
+    + (100 - percent) * (@bytes + request_cost * @requests)
+}
 
 pub data Decision { choice: Choice, carried_plan: Figures, fresh_plan: Figures }
 
@@ -19,7 +39,30 @@ pub type Release {
   pub readonly numbering: Numbering,
 }
 
+// Each plan's figures stand under its own name, the right one ships, and its ids are right.
+pub spec fn Release.is_between(
+  self,
+  carried: Comparison,
+  fresh: Comparison,
+  last: LastRelease,
+) -> Bool {
+  app = fresh.old_way.plan.app
+  identical(carried.old_way, fresh.old_way)
+    and @decision.carried_plan.is_of(carried.new_way.plan, last)
+    and @decision.fresh_plan.is_of(fresh.shipped(), last)
+    and (@decision.choice is :carried)
+      == (not carried.rejects_new_plan()
+        and @decision.carried_plan.weighed(app.returning_percent, app.request_cost)
+          <= @decision.fresh_plan.weighed(app.returning_percent, app.request_cost))
+    and identical(@comparison, if @decision.choice is :carried { carried } else { fresh })
+    and @numbering.is_of(@comparison.shipped(), last)
+}
+
 pub fn Release.new(fresh: Comparison, last: LastRelease) -> Release {
+  claim if succeeds {
+    any Comparison.carried_from(_, _) returned carried { result.is_between(carried, fresh, last) }
+  }
+
   app = fresh.groups.app
   carried = fresh.carried_from(last)
   carried_plan = Figures.of(carried.new_way, last)
@@ -34,8 +77,11 @@ pub fn Release.new(fresh: Comparison, last: LastRelease) -> Release {
 }
 
 fn Figures.of(candidate: Candidate, last: LastRelease) -> Figures {
+  claim result.is_of(candidate.plan, last)
+
   plan = candidate.plan
   is_cached = List.filled_by(plan.bundles.size, number => kept_id(plan, number, last) is not none)
+  prove is_cached == unchanged_bundles(plan, last)
   returning = replay_with_cache(plan, is_cached)
   Figures {
     bytes: candidate.replay.bytes,
@@ -47,6 +93,8 @@ fn Figures.of(candidate: Candidate, last: LastRelease) -> Figures {
 
 // A cost fits in an Int, but a hundred times one may not.
 fn Figures.release_cost(self, app: App) -> i128 {
+  claim result == @weighed(app.returning_percent, app.request_cost)
+
   usual = @bytes + app.request_cost * @requests
   returning = @returning_bytes + app.request_cost * @returning_requests
   i128(app.returning_percent) * i128(returning) + i128(100 - app.returning_percent) * i128(usual)

@@ -123,13 +123,49 @@ fn Replay.add_visit(edit self, plan: Plan, visit: Visit) {
   }
 }
 
+pub spec fn uncached_bytes(plan: Plan, visits: [Visit], is_cached: [Bool]) -> Int {
+  visits.sum(visit => uncached_bytes_for(plan, visit, is_cached, plan.bundles.size))
+}
+
+spec fn uncached_bytes_for(plan: Plan, visit: Visit, is_cached: [Bool], end: Int) -> Int {
+  range_list(0, end).sum(number => {
+    if 0 <= number < plan.bundles.size and misses_cache(plan, visit, is_cached, number) {
+      visit.count * plan.bundles[number].bytes
+    } else {
+      0
+    }
+  })
+}
+
+pub spec fn uncached_requests(plan: Plan, visits: [Visit], is_cached: [Bool]) -> Int {
+  visits.sum(visit => uncached_requests_for(plan, visit, is_cached, plan.bundles.size))
+}
+
+spec fn uncached_requests_for(plan: Plan, visit: Visit, is_cached: [Bool], end: Int) -> Int {
+  visit.count * range_list(0, end).count(number => misses_cache(plan, visit, is_cached, number))
+}
+
+spec fn misses_cache(plan: Plan, visit: Visit, is_cached: [Bool], number: Int) -> Bool {
+  0 <= number < is_cached.size and not is_cached[number] and is_fetched(plan, visit.screens, number)
+}
+
 // Replays the visits as if every visitor started with some of the bundles.
 pub fn replay_with_cache(plan: Plan, is_cached: [Bool]) -> Totals {
   require is_cached.size == plan.bundles.size
+  claim result.bytes == uncached_bytes(plan, plan.app.visits, is_cached)
+  claim result.requests == uncached_requests(plan, plan.app.visits, is_cached)
 
   var totals = Totals { bytes: 0, requests: 0 }
-  for visit in plan.app.visits {
+  for at, visit in plan.app.visits {
+    invariant totals.bytes == uncached_bytes(plan, plan.app.visits[..at], is_cached)
+    invariant totals.requests == uncached_requests(plan, plan.app.visits[..at], is_cached)
+
+    spec before = totals
     for number, fetcher in first_fetchers(plan, visit.screens) {
+      invariant totals.bytes == before.bytes + uncached_bytes_for(plan, visit, is_cached, number)
+      invariant totals.requests
+        == before.requests + uncached_requests_for(plan, visit, is_cached, number)
+
       if fetcher is none or is_cached[number] { continue }
       totals.bytes += visit.count * plan.bundles[number].bytes
       totals.requests += visit.count
