@@ -135,17 +135,24 @@ fn carried_plan(take groups: Plan, last: LastRelease) -> Plan {
   joined.merged(merging.meet_limit(joined))
 }
 
+pub spec fn Comparison.is_new_plan_worse(self) -> Bool {
+  bytes_fetched(@new_way.plan, @new_way.plan.app.visits)
+      > bytes_fetched(@old_way.plan, @old_way.plan.app.visits)
+    or cost_of(@new_way.plan) > cost_of(@old_way.plan)
+}
+
+pub spec fn Comparison.winner(self) -> Plan {
+  if @is_new_plan_worse() { @old_way.plan } else { @new_way.plan }
+}
+
 pub fn Comparison.rejects_new_plan(self) -> Bool {
-  claim result
-    == (bytes_fetched(@new_way.plan, @new_way.plan.app.visits)
-        > bytes_fetched(@old_way.plan, @old_way.plan.app.visits)
-      or cost_of(@new_way.plan) > cost_of(@old_way.plan))
+  claim result == @is_new_plan_worse()
 
   @new_way.replay.bytes > @old_way.replay.bytes or @new_way.cost() > @old_way.cost()
 }
 
 pub fn Comparison.shipped(self) -> read Plan {
-  claim identical(result, if @rejects_new_plan() { @old_way.plan } else { @new_way.plan })
+  claim identical(result, @winner())
 
   // Whatever ships, the visitors are no worse off than they were.
   claim bytes_fetched(result, result.app.visits) <= bytes_fetched(@old_way.plan, result.app.visits)
@@ -155,7 +162,7 @@ pub fn Comparison.shipped(self) -> read Plan {
 }
 
 pub fn Comparison.shipped_way(self) -> read Candidate {
-  claim identical(result, if @rejects_new_plan() { @old_way } else { @new_way })
+  claim identical(result.plan, @winner())
 
   if @rejects_new_plan() { @old_way } else { @new_way }
 }

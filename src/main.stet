@@ -62,13 +62,15 @@ fn rejection_reason(old_replay: Replay, new_replay: Replay) -> Text {
 
 fn run(options: Options) {
   // All that's printed is one manifest, which is for the description that was read and keeps the
-  // rules. Manifest.new's claims say that its figures are right.
+  // rules, whatever the last manifest says.
   claim if succeeds {
     any io.Reader.read_all(_) returned source {
       json.decode_strict<Description>(source) returns description
-        and any Manifest.new(compared) returned manifest {
+        and any publish(manifest, compared) returned _ {
           compared.old_way.plan.app.matches(description)
+            and manifest.is_of(compared)
             and keeps_rules(manifest, description)
+            and (options.last is not none or manifest.stands_alone())
             and io.printed() == as_json(manifest).bytes
         }
     }
@@ -85,20 +87,19 @@ fn run(options: Options) {
       }
     }
 
-    publish(Manifest.of_release(release), release.comparison)
+    manifest = Manifest.of_release(release)
+    proof rules_are_kept(release.comparison, manifest)
+    publish(manifest, release.comparison)
   } else {
     manifest = Manifest.new(fresh)
-    prove every description: Description {
-      if app.matches(description) { keeps_rules(manifest, description) }
-    } by {
-      rules_are_kept(description, fresh, manifest)
-    }
-
+    proof rules_are_kept(fresh, manifest)
     publish(manifest, fresh)
   }
 }
 
 fn publish(manifest: Manifest, comparison: Comparison) {
+  claim if succeeds { io.printed() == as_json(manifest).bytes }
+
   io.write_stdout(as_json(manifest)) catch e {
     fail Failure { exit_code: 3, message: "the manifest is incomplete: {e}" }
   }

@@ -31,6 +31,12 @@ pub Manifest is Json
 
 pub spec fn Manifest.ids(self) -> [Amount] { @bundles.map(bundle => bundle.id) }
 
+pub spec fn Manifest.is_of(self, comparison: Comparison) -> Bool {
+  describes(self, comparison.winner())
+    and (@plan is :new_rejected) == comparison.is_new_plan_worse()
+    and reports_replays(self, comparison.old_way.plan, comparison.new_way.plan)
+}
+
 // The manifest lists exactly the plan's bundles and downloads, so it keeps the plan's rules.
 pub spec fn describes(manifest: Manifest, plan: Plan) -> Bool {
   ids = manifest.ids()
@@ -82,11 +88,20 @@ spec fn reports(total: Totals, by_screen: [Int], plan: Plan) -> Bool {
 }
 
 // With no last release, a bundle's id is its position.
+pub spec fn Manifest.stands_alone(self) -> Bool {
+  @release is none and @next_id is none and every number, bundle in @bundles { bundle.id == number }
+}
+
 pub fn Manifest.new(comparison: Comparison) -> Manifest {
+  claim result.is_of(comparison) and result.stands_alone()
+
   with_ids(comparison, List.filled_by(comparison.shipped().bundles.size, number => Amount(number)))
 }
 
 pub fn Manifest.of_release(release: Release) -> Manifest {
+  claim result.is_of(release.comparison) and result.release == release.decision
+  claim result.ids() == release.numbering.ids and result.next_id == release.numbering.next_id
+
   Manifest {
     ..with_ids(release.comparison, release.numbering.ids),
     release: release.decision,
@@ -96,9 +111,8 @@ pub fn Manifest.of_release(release: Release) -> Manifest {
 
 fn with_ids(comparison: Comparison, ids: [Amount]) -> Manifest {
   require ids.size == comparison.shipped().bundles.size
-  claim describes(result, comparison.shipped()) and result.ids() == ids
-  claim (result.plan is :new_rejected) == comparison.rejects_new_plan()
-  claim reports_replays(result, comparison.old_way.plan, comparison.new_way.plan)
+  claim result.is_of(comparison) and result.ids() == ids
+  claim result.release is none and result.next_id is none
 
   old_replay = comparison.old_way.replay
   new_replay = comparison.new_way.replay

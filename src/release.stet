@@ -49,13 +49,13 @@ pub spec fn Release.is_between(
   app = fresh.old_way.plan.app
   identical(carried.old_way, fresh.old_way)
     and @decision.carried_plan.is_of(carried.new_way.plan, last)
-    and @decision.fresh_plan.is_of(fresh.shipped(), last)
+    and @decision.fresh_plan.is_of(fresh.winner(), last)
     and (@decision.choice is :carried)
-      == (not carried.rejects_new_plan()
+      == (not carried.is_new_plan_worse()
         and @decision.carried_plan.weighed(app.returning_percent, app.request_cost)
           <= @decision.fresh_plan.weighed(app.returning_percent, app.request_cost))
     and identical(@comparison, if @decision.choice is :carried { carried } else { fresh })
-    and @numbering.is_of(@comparison.shipped(), last)
+    and @numbering.is_of(@comparison.winner(), last)
 }
 
 pub fn Release.new(fresh: Comparison, last: LastRelease) -> Release {

@@ -4,7 +4,7 @@ part proofs/rules
 
 import ./app { App, Description, VisitDescription, has_public_user }
 import ./comparison { Comparison }
-import ./manifest { Manifest, describes, reports_replays }
+import ./manifest { Manifest, describes }
 import ./grouping { have_same_users, keeps_groups }
 import ./plan { Plan }
 import ./replay { bytes_fetched, bytes_for_visit, is_fetched, requests_for_visit, requests_made }
@@ -22,26 +22,30 @@ pub spec fn keeps_rules(manifest: Manifest, description: Description) -> Bool {
     and has_right_verdict(manifest, description)
 }
 
-// The screens are the description's, in its order, and a bundle's id is its position.
+// The screens are the description's, in its order, and each id stands for one bundle.
 spec fn is_well_formed(manifest: Manifest, description: Description) -> Bool {
   manifest.screens.size == description.screens.size
     and (every at, entry in manifest.screens {
       entry.name == description.screens[at].name
-        and every id in entry.bundles { id < manifest.bundles.size }
+        and every id in entry.bundles { manifest.ids().has(id) }
     })
-    and every id, bundle in manifest.bundles { bundle.id == id }
+    and manifest.ids().all_distinct(id => id)
 }
 
-// Whether the screen at this position fetches the bundle with this id.
-spec fn fetches(manifest: Manifest, at: Int, id: Int) -> Bool {
-  0 <= at < manifest.screens.size and any each in manifest.screens[at].bundles { each == id }
+// Whether the screen at this position fetches the bundle at that one.
+spec fn fetches(manifest: Manifest, at: Int, number: Int) -> Bool {
+  0 <= at < manifest.screens.size
+    and 0 <= number < manifest.bundles.size
+    and any id in manifest.screens[at].bundles { id == manifest.bundles[number].id }
 }
 
 // Rule 1. Every screen receives all the modules that it needs.
 spec fn nothing_missing(manifest: Manifest, description: Description) -> Bool {
   every at, screen in description.screens {
     every name in screen.modules {
-      any id, bundle in manifest.bundles { fetches(manifest, at, id) and bundle.modules.has(name) }
+      any number, bundle in manifest.bundles {
+        fetches(manifest, at, number) and bundle.modules.has(name)
+      }
     }
   }
 }
@@ -68,8 +72,8 @@ spec fn nothing_exposed(manifest: Manifest, description: Description) -> Bool {
     }
   })
     and every at, screen in description.screens {
-      every id, bundle in manifest.bundles {
-        if fetches(manifest, at, id) { screen.admin or bundle.public }
+      every number, bundle in manifest.bundles {
+        if fetches(manifest, at, number) { screen.admin or bundle.public }
       }
     }
 }
@@ -89,21 +93,24 @@ spec fn no_higher_cost(manifest: Manifest, description: Description) -> Bool {
 }
 
 spec fn visit_requests(manifest: Manifest, visit: VisitDescription) -> Int {
-  visit.count * range_list(0, manifest.bundles.size).count(id => is_opened(manifest, visit, id))
+  visit.count
+    * range_list(0, manifest.bundles.size).count(number => is_opened(manifest, visit, number))
 }
 
 spec fn visit_bytes(manifest: Manifest, visit: VisitDescription) -> Int {
-  range_list(0, manifest.bundles.size).sum(id => {
-    if 0 <= id < manifest.bundles.size and is_opened(manifest, visit, id) {
-      visit.count * manifest.bundles[id].bytes
+  range_list(0, manifest.bundles.size).sum(number => {
+    if 0 <= number < manifest.bundles.size and is_opened(manifest, visit, number) {
+      visit.count * manifest.bundles[number].bytes
     } else {
       0
     }
   })
 }
 
-spec fn is_opened(manifest: Manifest, visit: VisitDescription, id: Int) -> Bool {
-  any at, entry in manifest.screens { visit.screens.has(entry.name) and fetches(manifest, at, id) }
+spec fn is_opened(manifest: Manifest, visit: VisitDescription, number: Int) -> Bool {
+  any at, entry in manifest.screens {
+    visit.screens.has(entry.name) and fetches(manifest, at, number)
+  }
 }
 
 // Rule 5. No screen needs more requests than the limit.
@@ -130,8 +137,8 @@ spec fn groups_stay_together(manifest: Manifest, description: Description) -> Bo
 spec fn nothing_extra(manifest: Manifest, description: Description) -> Bool {
   (every entry in manifest.screens { entry.bundles.all_distinct(id => id) })
     and every at, screen in description.screens {
-      every id, bundle in manifest.bundles {
-        if fetches(manifest, at, id) {
+      every number, bundle in manifest.bundles {
+        if fetches(manifest, at, number) {
           any name in screen.modules { bundle.modules.has(name) }
         }
       }
@@ -147,14 +154,22 @@ spec fn has_right_verdict(manifest: Manifest, description: Description) -> Bool 
     == (saved_bytes < 0 or extra_requests * description.request_cost > saved_bytes)
 }
 
-pub proof fn rules_are_kept(description: Description, comparison: Comparison, manifest: Manifest) {
+pub proof fn rules_are_kept(comparison: Comparison, manifest: Manifest) {
+  require manifest.is_of(comparison), manifest.ids().all_distinct(id => id)
+  claim every description: Description {
+    if comparison.old_way.plan.app.matches(description) { keeps_rules(manifest, description) }
+  } by {
+    rules_are_kept_for(description, comparison, manifest)
+  }
+}
+
+proof fn rules_are_kept_for(description: Description, comparison: Comparison, manifest: Manifest) {
   require comparison.old_way.plan.app.matches(description)
-  require describes(manifest, comparison.shipped())
-  require reports_replays(manifest, comparison.old_way.plan, comparison.new_way.plan)
-  require (manifest.plan is :new_rejected) == comparison.rejects_new_plan()
+  require manifest.is_of(comparison), manifest.ids().all_distinct(id => id)
   claim keeps_rules(manifest, description)
 
-  plan = comparison.shipped()
+  plan = comparison.winner()
+  ids_are_known(manifest, plan, description)
   nothing_is_missing(manifest, plan, description)
   nothing_is_extra(manifest, plan, description)
   each_has_one_home(manifest, plan, description)

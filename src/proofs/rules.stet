@@ -2,14 +2,30 @@
 part of rules
 
 spec fn is_manifest_of(manifest: Manifest, plan: Plan, description: Description) -> Bool {
-  plan.app.matches(description) and describes(manifest, plan)
+  plan.app.matches(description)
+    and describes(manifest, plan)
+    and manifest.ids().all_distinct(id => id)
+}
+
+proof fn ids_are_known(manifest: Manifest, plan: Plan, description: Description) {
+  require is_manifest_of(manifest, plan, description)
+  claim is_well_formed(manifest, description)
+}
+
+proof fn fetched_by_id(manifest: Manifest, plan: Plan, description: Description) {
+  require is_manifest_of(manifest, plan, description)
+  claim every at, fetched in plan.downloads {
+    every number in 0..plan.bundles.size {
+      fetches(manifest, at, number) == any each in fetched { each == number }
+    }
+  }
 }
 
 proof fn listed_by_name(manifest: Manifest, plan: Plan, description: Description) {
   require is_manifest_of(manifest, plan, description)
-  claim every id, bundle in manifest.bundles {
+  claim every number, bundle in manifest.bundles {
     every at, each in description.modules {
-      bundle.modules.has(each.name) == (plan.bundle_of[at] == id)
+      bundle.modules.has(each.name) == (plan.bundle_of[at] == number)
     }
   }
 
@@ -18,20 +34,20 @@ proof fn listed_by_name(manifest: Manifest, plan: Plan, description: Description
 
 proof fn counted_by_name(manifest: Manifest, plan: Plan, description: Description) {
   require is_manifest_of(manifest, plan, description)
-  claim every id, bundle in manifest.bundles {
+  claim every number, bundle in manifest.bundles {
     every at, each in description.modules {
       bundle.modules.count(name => name == each.name)
-        == if plan.bundle_of[at] == id { 1 } else { 0 }
+        == if plan.bundle_of[at] == number { 1 } else { 0 }
     }
   }
 
-  prove every id, bundle in manifest.bundles {
+  prove every number, bundle in manifest.bundles {
     every at, each in description.modules {
       bundle.modules.count(name => name == each.name)
-        == plan.bundles[id].modules.count(member => member == at)
+        == plan.bundles[number].modules.count(member => member == at)
     }
   } by {
-    same_count(bundle.modules, plan.bundles[id].modules, each.name, at)
+    same_count(bundle.modules, plan.bundles[number].modules, each.name, at)
   }
 }
 
@@ -54,6 +70,7 @@ proof fn nothing_is_missing(manifest: Manifest, plan: Plan, description: Descrip
   require is_manifest_of(manifest, plan, description)
   claim nothing_missing(manifest, description)
 
+  fetched_by_id(manifest, plan, description)
   listed_by_name(manifest, plan, description)
   prove every at, screen in plan.app.screens {
     every needed in screen.needs {
@@ -67,10 +84,11 @@ proof fn nothing_is_extra(manifest: Manifest, plan: Plan, description: Descripti
   require is_manifest_of(manifest, plan, description)
   claim nothing_extra(manifest, description)
 
+  fetched_by_id(manifest, plan, description)
   needed_by_name(plan.app, description)
   prove every at, screen in plan.app.screens {
-    every id, bundle in manifest.bundles {
-      if fetches(manifest, at, id) {
+    every number, bundle in manifest.bundles {
+      if fetches(manifest, at, number) {
         any needed in screen.needs {
           bundle.modules.has(description.modules[needed].name)
             and description.screens[at].modules.has(description.modules[needed].name)
@@ -101,6 +119,7 @@ proof fn nothing_is_exposed(manifest: Manifest, plan: Plan, description: Descrip
   require is_manifest_of(manifest, plan, description)
   claim nothing_exposed(manifest, description)
 
+  fetched_by_id(manifest, plan, description)
   listed_by_name(manifest, plan, description)
   prove every at, each in description.modules {
     has_public_user(plan.app.screens, at) == description.is_public(each.name)
@@ -114,6 +133,7 @@ proof fn visits_fetch_the_same(manifest: Manifest, plan: Plan, description: Desc
   claim description.visits.sum(visit => visit_requests(manifest, visit))
     == requests_made(plan, plan.app.visits)
 
+  fetched_by_id(manifest, plan, description)
   prove every at, visit in description.visits {
     visit_bytes(manifest, visit) == bytes_for_visit(plan, plan.app.visits[at], plan.bundles.size)
       and visit_requests(manifest, visit)
@@ -124,8 +144,8 @@ proof fn visits_fetch_the_same(manifest: Manifest, plan: Plan, description: Desc
         == any opened in plan.app.visits[at].screens { opened == screen }
     }
 
-    prove every id in 0..plan.bundles.size {
-      is_opened(manifest, visit, id) == is_fetched(plan, plan.app.visits[at].screens, id)
+    prove every number in 0..plan.bundles.size {
+      is_opened(manifest, visit, number) == is_fetched(plan, plan.app.visits[at].screens, number)
     }
   }
 
