@@ -53,6 +53,7 @@ pub fn Comparison.run(app: App) -> Comparison {
     any new_plan(_, _) returned plan { identical(result.new_way.plan, plan) }
   }
 
+  claim if succeeds { is_grouped_by_users(result.groups) }
   claim before old_plan(start) { is_grouped_by_users(start) }
   claim before new_plan(start, _) { is_grouped_by_users(start) }
 

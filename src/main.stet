@@ -6,10 +6,11 @@ import io
 import json
 import ./app { App, Description }
 import ./comparison { Comparison }
-import ./last { LastProblem, LastRelease }
+import ./last { LastManifest, LastProblem, LastRelease }
 import ./manifest { Manifest }
 import ./plan { BadProposal }
 import ./release { Release }
+import ./release_rules { follows, release_follows }
 import ./replay { Replay }
 import ./rules { keeps_rules, rules_are_kept }
 
@@ -33,6 +34,13 @@ fn read_app(file: cli.FileOrDash?) -> App {
 }
 
 fn read_last(file: cli.File) -> LastRelease {
+  claim if succeeds {
+    any io.Reader.read_all(_) returned source {
+      json.decode_strict<LastManifest>(source, ignores_unknown_names: true) returns manifest
+        and result.matches(manifest)
+    }
+  }
+
   source = io.reader(file.path()).read_all() catch e { fail last_failure(2, "{e}") }
   LastRelease.read(source) catch e { fail last_failure(1, "{e}") }
 }
@@ -70,11 +78,27 @@ fn run(options: Options) {
           compared.old_way.plan.app.matches(description)
             and manifest.is_of(compared)
             and keeps_rules(manifest, description)
-            and (options.last is not none or manifest.stands_alone())
+            and (if options.last is none {
+              manifest.stands_alone()
+            } else {
+              any read_last(_) returned earlier { follows(manifest, earlier, description) }
+            })
             and io.printed() == as_json(manifest).bytes
         }
     }
   }
+
+  // With a last manifest, it's the release that was chosen against that one.
+  claim if succeeds and options.last is not none {
+    any read_last(_) returned earlier {
+      any Release.new(_, against) returned chosen {
+        identical(against, earlier)
+          and any publish(manifest, _) returned _ { manifest.is_of_release(chosen) }
+      }
+    }
+  }
+
+  claim publish.calls.size <= 1
 
   app = read_app(options.file)
   last = options.last.map(file => read_last(file))
@@ -89,6 +113,16 @@ fn run(options: Options) {
 
     manifest = Manifest.of_release(release)
     proof rules_are_kept(release.comparison, manifest)
+    prove every carried: Comparison {
+      if release.is_between(carried, fresh, earlier) {
+        every description: Description {
+          if app.matches(description) { follows(manifest, earlier, description) }
+        }
+      }
+    } by {
+      release_follows(manifest, release, carried, fresh, earlier)
+    }
+
     publish(manifest, release.comparison)
   } else {
     manifest = Manifest.new(fresh)

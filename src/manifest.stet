@@ -98,9 +98,15 @@ pub fn Manifest.new(comparison: Comparison) -> Manifest {
   with_ids(comparison, List.filled_by(comparison.shipped().bundles.size, number => Amount(number)))
 }
 
+pub spec fn Manifest.is_of_release(self, release: Release) -> Bool {
+  @is_of(release.comparison)
+    and @release == release.decision
+    and @ids() == release.numbering.ids
+    and @next_id == release.numbering.next_id
+}
+
 pub fn Manifest.of_release(release: Release) -> Manifest {
-  claim result.is_of(release.comparison) and result.release == release.decision
-  claim result.ids() == release.numbering.ids and result.next_id == release.numbering.next_id
+  claim result.is_of_release(release)
 
   Manifest {
     ..with_ids(release.comparison, release.numbering.ids),

@@ -60,7 +60,11 @@ pub spec fn Release.is_between(
 
 pub fn Release.new(fresh: Comparison, last: LastRelease) -> Release {
   claim if succeeds {
-    any Comparison.carried_from(_, _) returned carried { result.is_between(carried, fresh, last) }
+    any Comparison.carried_from(base, earlier) returned carried {
+      identical(base, fresh)
+        and identical(earlier, last)
+        and result.is_between(carried, fresh, last)
+    }
   }
 
   app = fresh.groups.app
