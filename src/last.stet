@@ -123,8 +123,6 @@ fn find_holders(bundles: [LastBundle]) -> Map<Text, Size> {
 
   var holders = Map<Text, Size>()
   for at, bundle in bundles {
-    invariant lists_holders(holders, bundles[..at])
-
     for done, name in bundle.modules {
       invariant every listed, holder in holders {
         if holder == at {

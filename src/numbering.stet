@@ -104,5 +104,4 @@ proof fn one_heir(plan: Plan, a: Int, b: Int, last: LastRelease) {
 
   first = plan.bundles[a].modules[0]
   prove plan.bundle_of[first] == a
-  prove not plan.bundles[b].modules.has(first)
 }

@@ -134,7 +134,6 @@ fn renumber(labels: [Size]) -> (List<Size>, Size) {
     invariant renumbered.size == at
     invariant every done in 0..at { numbers.get(labels[done]) == renumbered[done] }
     invariant every _, number in numbers { number < numbers.size }
-    invariant every number in 0..numbers.size { renumbered.has(number) }
     invariant every a, first in numbers {
       every b, second in numbers { a == b or first != second }
     }
@@ -160,10 +159,6 @@ fn list_members(bundle_of: [Size], count: Size) -> List<List<Size>> {
 
   var lists = List.filled(count, List<Size>())
   for next, its_bundle in bundle_of {
-    invariant every members in lists {
-      members.all_distinct(member => member) and every member in members { member < next }
-    }
-
     // The modules before `next` are each listed once, in their own bundle, and the rest aren't yet.
     invariant every number, members in lists {
       every member, home in bundle_of {

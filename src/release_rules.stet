@@ -77,6 +77,7 @@ pub proof fn release_follows(
   claim every description: Description {
     if fresh.old_way.plan.app.matches(description) { follows(manifest, last, description) }
   } by {
+    // Once "unchanged" means the same by name as by position, the three rules follow in turn.
     same_by_name(manifest, release.comparison.winner(), last, description)
     prove keeps_unchanged_ids(manifest, last, description)
     prove reuses_no_id(manifest, last)

@@ -119,6 +119,7 @@ proof fn nothing_is_exposed(manifest: Manifest, plan: Plan, description: Descrip
   require is_manifest_of(manifest, plan, description)
   claim nothing_exposed(manifest, description)
 
+  // What's fetched, what's listed and what's public are each the same by name as by position.
   fetched_by_id(manifest, plan, description)
   listed_by_name(manifest, plan, description)
   prove every at, each in description.modules {
