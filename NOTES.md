@@ -17,7 +17,8 @@ A plan's *cost* is its replayed bytes, plus `request_cost` for each replayed req
 7. A screen fetches only bundles that hold a module that it needs, each once.
 8. Saving requests never raises the real visitors' cost, and is never the reason for a rejection.
 9. From release to release, an id never comes to name different code. It's kept exactly while its
-   bundle is unchanged, and is never used again.
+   bundle is unchanged, and is never used again. This relies on each release being planned against the
+   one before, with its edits marked.
 10. Planning the same description against its own manifest, with nothing edited, changes no bundle and
     no id.
 11. Whatever the last manifest says, the plan that ships keeps rules 1 to 8.

@@ -18,8 +18,9 @@ Building needs cargo 1.85 or later. Keep the folder main.foreign beside the prog
 With no file, or `-`, it reads standard input. In the demo, the visits fetch 138,610,000 bytes in
 1,505 requests, where the old plan took 159,115,000 in 2,500.
 
-It exits with 0 if it printed a manifest, 1 for a mistake in the description, 2 for a wrong option or
-a file that can't be read, 3 if output was lost, and 4 if a bug in a bundler was caught.
+It exits with 0 if it printed a manifest, 1 for a mistake in the description or the last manifest, 2
+for a wrong option or a file that can't be read, 3 if output was lost, and 4 if a bug in a bundler was
+caught.
 
 ## The description
 [demo/shop.json](demo/shop.json) is an example. An unknown field is refused.
@@ -28,7 +29,8 @@ a file that can't be read, 3 if output was lost, and 4 if a bug in a bundler was
 |-|-|
 | `request_limit` | The most bundles that one screen may need, at least 1 |
 | `request_cost` | How many wasted bytes are as bad as one more request. The default is 1000 |
-| `modules` | Each has a `name`, its `bytes`, and `"admin_only": true` if no public screen may need it |
+| `returning_percent` | With `--last`, how many visitors in 100 have the last release's bundles, from 0 to 100. The default is 50 |
+| `modules` | Each has a `name`, its `bytes`, `"admin_only": true` if no public screen may need it, and for `--last`, `"edited": true` if its code changed since that release |
 | `screens` | Each has a `name`, `admin` (true or false), and all the `modules` that it needs, directly or not |
 | `visits` | Each has the `screens` that a visitor opens, in order, and a `count` of such visitors (default 1) |
 
@@ -39,8 +41,35 @@ a file that can't be read, 3 if output was lost, and 4 if a bug in a bundler was
 | `replay` | The `bytes` and `requests` of all the visits, for `old_plan` and `new_plan` |
 | `bundles` | Each has an `id`, its `modules`, its `bytes`, and whether it's `public`. Serve the others only to administrators |
 | `screens` | Each has its `name`, its `bundles`, the `needed_bytes` of its own modules, the `fetched_bytes` of its bundles, and the `replayed_bytes` that all the visitors fetched on opening it, under each plan |
+| `release` | Only with `--last`. The `choice`, `carried` or `fresh`, and for `carried_plan` and `fresh_plan`, the replay's `bytes` and `requests`, and its `returning_bytes` and `returning_requests` if every visitor were returning |
+| `next_id` | Only with `--last`. The id that the next new bundle would get |
 
 In a replay, a visitor starts with an empty cache, and fetches each bundle at most once.
+
+## From one release to the next
+    tmp/main --last tmp/manifest.json demo/shop.json > tmp/next.json
+
+With `--last`, returning visitors keep what they can of the last release. Only that manifest's
+`bundles` and any `next_id` are read. A bundle is *unchanged* if the last release had one with the same
+modules, `bytes` and `public`, and none of its modules is marked `edited`. It keeps its id, and every
+other bundle gets one that has never been used.
+
+**Mark every edited module. An edit that keeps a bundle's size can't be seen without the mark,** and
+nor can two edits whose sizes cancel out. The bundle would keep its id, and returning visitors would
+run the old code. Clear the marks after each release, or those bundles get new ids again.
+
+Always pass the manifest that shipped last. A run without the option, or against an older manifest,
+uses ids again. Print to another file, since the shell empties the one after `>` before it's read.
+
+Two plans are weighed:
+- The *fresh* plan is the one that would ship without the option.
+- The *carried* plan starts from today's first grouping. Each group's home is the last bundle that held
+  most of its bytes, and groups of the same home and kind are joined. Then it meets the limit, by step
+  1 below, and makes no merges to save requests.
+
+A plan's *release cost* is `returning_percent` times the cost of its replay without the unchanged
+bundles, plus (100 - `returning_percent`) times its usual cost. The carried plan ships, as the
+manifest's new plan, if its release cost is no higher than the fresh plan's and it wouldn't be rejected.
 
 ## How merges are chosen
 1. While a screen is over the limit, make the merge that wastes the fewest of the visitors' bytes for
@@ -55,22 +84,36 @@ with just any code. That visitor counts everywhere but in step 2's two condition
 This is greedy, so it may miss the best plan. Its time grows with about the square of the number of
 groups, and also with the screens and the different visits. On generated applications, 10,000 modules
 with 300 screens and 10,000 visits took about 3 seconds, and three times as many of each took about a
-minute. With many empty modules and a generous limit, 10,000 took up to half a minute.
+minute. With many empty modules and a generous limit, 10,000 took up to half a minute. `--last`
+added little after a small release, and about doubled the time when the last bundles were no help.
 
 ## What's proved
 Whenever the command exits with 0, other than for `--help`, its standard output is just one manifest,
 as JSON that reads back the same, for the description that it read.
 [src/rules.stet](src/rules.stet) states the rules by the names in those two. These hold whatever
-merges the Rust module or the new merging proposes:
+merges the Rust module or the new merging proposes, and whatever a last manifest says:
 - Every screen receives all the modules that it needs. It fetches only bundles that hold one of them,
   each once, under either plan.
-- Each module's name is listed once, in exactly one bundle, and no other name is listed.
+- Each module's name is listed once, in exactly one bundle, and no other name is listed. No two bundles
+  have the same id.
 - Every figure is right: a bundle's `bytes`, a screen's `needed_bytes`, `fetched_bytes` and
   `replayed_bytes`, and the replay's `bytes` and `requests`. The replay's figures each stand under
   their own plan, and a plan's `replayed_bytes` add up to its total.
 - The new plan is rejected exactly when its total bytes or its cost are higher, so the plan in the
   manifest never fetches more than the old one, and never costs more.
 - Neither plan splits a group of the first grouping.
+
+With `--last`, these are proved too. [src/release_rules.stet](src/release_rules.stet) states the main
+ones by name.
+- A bundle has an id of the last release exactly when it has that bundle's modules, `bytes` and
+  `public`, and no module that's marked as edited.
+- The other bundles are numbered in order from the last `next_id`, or else from after the highest id,
+  or else from 0. The new `next_id` comes next, so it's above every id and never falls.
+- The four figures of each plan under `release` are right for that plan.
+- The carried plan ships exactly when its release cost is no higher than the fresh plan's, and it
+  neither fetches nor costs more than the old plan.
+- A last manifest that has the right fields is refused on reading exactly when it repeats an id or a
+  module, or leaves no `next_id` above its ids. Numbering fails exactly when `next_id` would overflow.
 
 It's also proved that resolving names drops, adds and changes nothing: not a screen's modules or its
 `admin` flag, and not a visit's screens, their order or its count. A description that has the right
@@ -91,6 +134,12 @@ It's proved that no manifest skips these checks. If one fails, the command exits
   model, also with totals near the largest. The "old plan" of the proofs is whatever the Rust module
   makes of the real sizes and limit, so a poor answer from it would make the new plan easier to
   accept.
+- Which groups the carried plan joins, against a slow model, and that it makes no merge to save
+  requests.
+- That planning a description against its own manifest, with nothing edited, changes no bundle and no
+  id.
+- That a printed manifest is read back rightly as the next run's last one. The proofs cover one run,
+  and generated chains of releases check that an id never comes to name different code.
 - That saving requests never raises the real visitors' cost, and never causes a rejection.
 - How long merging takes.
 - The JSON's field names and defaults, the options, the messages and which code a failure exits with.
