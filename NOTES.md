@@ -1,14 +1,19 @@
 # Notes
 
 ## Open questions
-None.
+- The prefetch ticket lists all the bundles of a likely next screen. If an administrator's screen is
+  likely next after a public one, such as a sign-in page, that would have every visitor download
+  administrator-only code, against rule 3. Rule 3 is kept: a public screen prefetches only that screen's
+  public bundles. Is that what the owner wants?
 
 ## Rules that must always hold
-A plan's *cost* is its replayed bytes, plus `request_cost` for each replayed request.
+A plan's *cost* is its replayed bytes, plus `request_cost` for each replayed request. Rules 4, 5,
+7 and 8 are about what a screen fetches in order to load, and leave out what it prefetches afterward.
 
 1. Every screen receives all the modules that it needs.
 2. Each module lives in exactly one bundle.
-3. Administrator-only code never enters a public bundle, and no public screen downloads it.
+3. Administrator-only code never enters a public bundle, and no public screen downloads it, not even
+   by prefetching.
 4. The plan that ships never makes the typical visits fetch more bytes than the old plan does, and
    never costs more.
 5. No screen needs more requests than the limit.
@@ -22,6 +27,9 @@ A plan's *cost* is its replayed bytes, plus `request_cost` for each replayed req
 10. Planning the same description against its own manifest, with nothing edited, changes no bundle and
     no id.
 11. Whatever the last manifest says, the plan that ships keeps rules 1 to 8.
+12. A screen prefetches only bundles that one of its likely next screens uses, and none that it already
+    has.
+13. `--prefetch` changes nothing else in the manifest.
 
 ## Other rules
 - The request limit is the most bundles that one screen may need, on an empty cache.
@@ -77,3 +85,16 @@ With `--last`:
   null is refused. So is a repeated module, even within one bundle, or if it's gone today.
 - If both the description and the last manifest are at fault, the description is reported.
 - A `returning_percent` outside 0 to 100 is refused, even without the option.
+
+With `--prefetch PERCENT`:
+- PERCENT is a whole number from 1 to 100. Any other value exits with 2, and the message names the
+  option.
+- A screen's *visitors* are those whose visit opens it at all. Another screen is *likely next* if at
+  least PERCENT in 100 of them open it directly afterward, compared exactly. A visit counts its `count`
+  once in each total, however often it repeats the screen or the step. A screen that no visit opens has
+  no likely next screen.
+- Each screen's entry ends with `prefetch`, even if that's empty. It has the ids of the likely next
+  screens' bundles in the plan that ships, other than the screen's own, each once and in the order of the
+  manifest's bundles. An unchanged bundle is listed like any other.
+- A public screen's list leaves out the bundles that aren't public, with no message. Visitors who go on
+  to an administrator's screen still count in both totals.
