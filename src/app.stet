@@ -318,7 +318,7 @@ fn find_public_modules(modules: [Module], screens: [Screen]) -> List<Bool> {
   is_public
 }
 
-fn mark_all(edit marks: [Bool], positions: [Size]) {
+pub fn mark_all(edit marks: [Bool], positions: [Size]) {
   claim every at in 0..marks.size {
     marks[at] == ((old marks)[at] or any each in positions { each == at })
   }

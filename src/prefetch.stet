@@ -1,11 +1,34 @@
-// Finds the screens that visitors usually open next.
-import ./app { App }
+// Finds the screens that visitors usually open next, and the bundles to download for them ahead of
+// time.
+import ./app { App, mark_all }
+import ./plan { Plan }
 
 // How many in 100 of a screen's visitors have to open another screen next.
 pub type Threshold = Int where 1 <= it <= 100
 
 // One screen, and the one that's opened directly after it.
 type Step = (Size, Size)
+
+// Returns, for each screen, the bundles that it prefetches, in the plan's order.
+pub fn list_prefetches(plan: Plan, percent: Threshold) -> List<List<Size>> {
+  likely = likely_next_screens(plan.app, percent)
+  List.filled_by(likely.size, screen => bundles_to_prefetch(plan, screen, likely[screen]))
+}
+
+fn bundles_to_prefetch(plan: Plan, screen: Size, next_screens: [Size]) -> List<Size> {
+  var is_lacking = List.filled(plan.bundles.size, false)
+  for next in next_screens { mark_all(edit is_lacking, plan.downloads[next]) }
+  for number in plan.downloads[screen] { is_lacking[number] = false }
+
+  // Anyone can open a public screen, so it gets no administrator-only code, whatever comes next.
+  is_admin = plan.app.screens[screen].is_admin
+  var numbers = List<Size>()
+  for number, bundle in plan.bundles {
+    if is_lacking[number] and (is_admin or bundle.is_public) { numbers.push(number) }
+  }
+
+  numbers
+}
 
 // Returns, for each screen, the screens that are likely next.
 fn likely_next_screens(app: App, percent: Threshold) -> List<List<Size>> {

@@ -46,3 +46,29 @@ test "the largest counts are compared exactly" {
   half = (Int.max_value() - 3) / 2
   expect likely("{half}:a,b {half - 1}:a,c 1:a", 50) == "a:b b: c:"
 }
+
+// Gives each module a bundle of its own, and returns what each screen prefetches.
+fn prefetches(screens: Str, visits: Str) -> List<List<Size>> {
+  app = sketch("core:1 cart:1 form:1 bans:1 logs:1", screens, visits)
+  list_prefetches(Plan.new(app, [0, 1, 2, 3, 4]), 50)
+}
+
+test "a screen prefetches each bundle that it lacks once, in the plan's order" {
+  expect prefetches("home:core sign:form,core pay:form,cart", "1:home,sign 1:home,pay,sign")
+    == [[1, 2], [], [0]]
+}
+
+const with_staff = "login:core pay:cart !staff:core,cart,bans !audit:logs"
+
+test "a public screen prefetches only the public bundles of an administrator's screen" {
+  expect prefetches(with_staff, "1:login,staff") == [[1], [], [], []]
+  expect prefetches(with_staff, "1:login,audit") == [[], [], [], []]
+}
+
+test "visitors who go on to an administrator's screen still count" {
+  expect prefetches(with_staff, "2:login,audit 1:login,pay") == [[], [], [], []]
+}
+
+test "an administrator's screen prefetches both kinds of bundle" {
+  expect prefetches(with_staff, "1:audit,staff") == [[], [], [], [0, 1, 3]]
+}
