@@ -1,4 +1,4 @@
-// regroup [--last MANIFEST] [FILE]
+// regroup [--last MANIFEST] [--prefetch PERCENT] [FILE]
 //
 // Reads an application's description, and prints the manifest of its bundles.
 import cli
@@ -9,6 +9,7 @@ import ./comparison { Comparison }
 import ./last { LastManifest, LastProblem, LastRelease }
 import ./manifest { Manifest }
 import ./plan { BadProposal }
+import ./prefetch { Threshold }
 import ./release { Release }
 import ./release_rules { follows, release_follows }
 import ./replay { Replay }
@@ -18,9 +19,12 @@ import ./rules { keeps_rules, rules_are_kept }
 data Options {
   file: cli.FileOrDash?,  // the modules, screens and visits, as JSON (default: standard input)
   last: cli.File?,        // the last release's manifest, whose bundles and ids may be kept
+  prefetch: Threshold?,   // prefetch the screens that at least this share of visitors opens next
 }
 
-Options is cli.Cli { file as "FILE", last as "--last MANIFEST" }
+Options is cli.Cli {
+  file as "FILE", last as "--last MANIFEST", prefetch as "--prefetch PERCENT"
+}
 
 type FailureCode = u8 where it != 0
 type Failure { exit_code: FailureCode, message: LogLine }
@@ -111,7 +115,7 @@ fn run(options: Options) {
       }
     }
 
-    manifest = Manifest.of_release(release)
+    manifest = Manifest.of_release(release).with_prefetch(release.comparison, options.prefetch)
     proof rules_are_kept(release.comparison, manifest)
     prove every carried: Comparison {
       if release.is_between(carried, fresh, earlier) {
@@ -125,7 +129,7 @@ fn run(options: Options) {
 
     publish(manifest, release.comparison)
   } else {
-    manifest = Manifest.new(fresh)
+    manifest = Manifest.new(fresh).with_prefetch(fresh, options.prefetch)
     proof rules_are_kept(fresh, manifest)
     publish(manifest, fresh)
   }

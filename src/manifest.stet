@@ -3,6 +3,7 @@ import json { Json }
 import ./app { Amount }
 import ./comparison { Comparison }
 import ./plan { Plan }
+import ./prefetch { Threshold, list_prefetches }
 import ./release { Decision, Release }
 import ./replay { Replay, Totals, bytes_fetched, bytes_fetched_on, requests_made }
 
@@ -25,6 +26,7 @@ pub data ScreenEntry {
   needed_bytes: Int,  // The size of the screen's own modules.
   fetched_bytes: Int,  // The size of its bundles, which is what it fetches on an empty cache.
   replayed_bytes: Both<Int>,  // What all the visitors fetched on opening it.
+  prefetch: List<Amount>? = none,  // What to fetch once it has loaded. Only there if asked for.
 }
 
 pub Manifest is Json
@@ -113,6 +115,17 @@ pub fn Manifest.of_release(release: Release) -> Manifest {
     release: release.decision,
     next_id: release.numbering.next_id,
   }
+}
+
+// Ends each screen's entry with the bundles to prefetch, if there's a percent.
+pub fn Manifest.with_prefetch(take self, comparison: Comparison, percent: Threshold?) -> Manifest {
+  threshold = percent else return self
+  var manifest = self
+  for at, numbers in list_prefetches(comparison.shipped(), threshold) {
+    manifest.screens[at].prefetch = numbers.map(number => manifest.bundles[number].id)
+  }
+
+  manifest
 }
 
 fn with_ids(comparison: Comparison, ids: [Amount]) -> Manifest {
