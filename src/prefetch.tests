@@ -1,4 +1,11 @@
-import ./samples { sketch }
+import json
+import random
+import ./app { Description, VisitDescription }
+import ./comparison { Comparison }
+import ./last { LastRelease }
+import ./manifest { Manifest }
+import ./release { Release }
+import ./samples { Shape, random_description, random_last, sketch }
 
 // Returns each screen's likely next screens, as in "a:bc b: c:a".
 fn likely(visits: Str, percent: Threshold) -> Text {
@@ -71,4 +78,72 @@ test "visitors who go on to an administrator's screen still count" {
 
 test "an administrator's screen prefetches both kinds of bundle" {
   expect prefetches(with_staff, "1:audit,staff") == [[], [], [], [0, 1, 3]]
+}
+
+fn slow_is_likely_next(visits: [VisitDescription], from: Text, to: Text, percent: Int) -> Bool {
+  var visitors: i128 = 0, followers: i128 = 0
+  for visit in visits {
+    route = visit.screens
+    var follows = false
+    for at in 1..route.size {
+      follows = follows or (route[at - 1] == from and route[at] == to)
+    }
+
+    if route.has(from) { visitors += visit.count }
+    if follows { followers += visit.count }
+  }
+
+  from != to and visitors > 0 and followers * 100 >= visitors * percent
+}
+
+// Adds the lists by name, as the ticket words it, and with rule 3.
+fn slow_with_prefetch(take plain: Manifest, site: Description, percent: Int) -> Manifest {
+  var manifest = copy plain
+  for at, screen in plain.screens {
+    likely_next = plain.screens.filter(
+      next => slow_is_likely_next(site.visits, screen.name, next.name, percent)
+    )
+    wanted = plain.bundles.filter(bundle => {
+      likely_next.any(next => next.bundles.has(bundle.id))
+        and not screen.bundles.has(bundle.id)
+        and (bundle.public or site.screens[at].admin)
+    })
+
+    manifest.screens[at].prefetch = wanted.map(bundle => bundle.id)
+  }
+
+  manifest
+}
+
+// Its visits are long enough to repeat steps.
+fn wandering_site(seed: u32, shape: Shape) -> Description {
+  var site = random_description(seed, shape), rng = random.new(seed ^ 1)
+  for edit visit in site.visits {
+    for _ in 0..rng.below(5) {
+      visit.screens.push(site.screens[rng.below(site.screens.size)].name)
+    }
+  }
+
+  site
+}
+
+test "the whole manifest agrees with a slow model" (seed: u32, drawn: Threshold) {
+  site = wandering_site(seed, each(Shape.all))
+  app = App.new(site)
+  fresh = Comparison.run(app)
+  release = Release.new(fresh, random_last(seed, app))
+  for percent in [drawn, 1, 50, 100] {
+    expect Manifest.new(fresh).with_prefetch(fresh, percent)
+      == slow_with_prefetch(Manifest.new(fresh), site, percent)
+    expect Manifest.of_release(release).with_prefetch(release.comparison, percent)
+      == slow_with_prefetch(Manifest.of_release(release), site, percent)
+  }
+}
+
+test "a manifest with lists to prefetch serves as the last one, like any other" (seed: u32) {
+  app = App.new(wandering_site(seed, :small))
+  fresh = Comparison.run(app)
+  plain = LastRelease.read(json.encode(Manifest.new(fresh)))
+  prefetching = LastRelease.read(json.encode(Manifest.new(fresh).with_prefetch(fresh, 1)))
+  expect prefetching.bundles == plain.bundles and prefetching.next_id == plain.next_id
 }
