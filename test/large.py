@@ -1,5 +1,6 @@
 #!/usr/bin/env python3
 """Runs the built program on large inputs, and checks each printed manifest against the rules."""
+import collections
 import itertools
 import json
 import os
@@ -60,12 +61,12 @@ def heaviest_app():
     }
 
 
-def plan(app, last=None):
-    options = []
+def plan(app, last=None, percent=None):
+    options = [] if percent is None else ["--prefetch", str(percent)]
     if last is not None:
         with open("last.json", "w") as file:
             json.dump(last, file)
-        options = ["--last", "last.json"]
+        options += ["--last", "last.json"]
 
     run = subprocess.run([os.environ["PROGRAM"], *options], input=json.dumps(app).encode(),
                          stdout=subprocess.PIPE, check=True)
@@ -150,10 +151,35 @@ def check_ids(app, manifest, last):
     assert manifest["next_id"] == next(new_ids)
 
 
+def check_prefetch(app, manifest, plain, percent):
+    """`plain` is the manifest of the same run without the option."""
+    visitors, followers = collections.Counter(), collections.Counter()
+    for visit in app["visits"]:
+        route = visit["screens"]
+        visitors.update(dict.fromkeys(route, visit["count"]))
+        followers.update(dict.fromkeys(zip(route, route[1:]), visit["count"]))
+
+    uses = {entry["name"]: set(entry["bundles"]) for entry in plain["screens"]}
+    wanted = collections.defaultdict(set)
+    for (name, following), count in followers.items():
+        if 100 * count >= percent * visitors[name]:
+            wanted[name] |= uses[following] - uses[name]
+
+    screens = [
+        {**entry, "prefetch": [
+            bundle["id"] for bundle in plain["bundles"]
+            if bundle["id"] in wanted[screen["name"]] and (bundle["public"] or screen["admin"])
+        ]}
+        for screen, entry in zip(app["screens"], plain["screens"])
+    ]
+    assert manifest == {**plain, "screens": screens}
+
+
 app = large_app(10_000, 300, 10_000)
 first = plan(app)
 old, new = first["replay"]["old_plan"], first["replay"]["new_plan"]
 assert new["bytes"] < old["bytes"] / 2, "the new plan should at least halve the bytes"
+check_prefetch(app, plan(app, percent=1), first, 1)
 
 changed = small_release(app)
 second = plan(changed, first)
@@ -164,6 +190,7 @@ assert carried["returning_bytes"] < fresh["returning_bytes"]
 touched = {module["name"] for module in changed["modules"] if module.get("edited")} | {"added"}
 for bundle in second["bundles"]:
     assert (bundle in first["bundles"]) == touched.isdisjoint(bundle["modules"])
+check_prefetch(changed, plan(changed, first, percent=10), second, 10)
 
 heaviest = heaviest_app()
 for last in [plan(heaviest), {"bundles": [], "next_id": 2**63 - 2}]:
