@@ -76,7 +76,7 @@ pub spec fn is_fetched(plan: Plan, opened: [Size], number: Int) -> Bool {
   any screen in opened { fetches(plan, screen, number) }
 }
 
-spec fn fetches(plan: Plan, screen: Int, number: Int) -> Bool {
+pub spec fn fetches(plan: Plan, screen: Int, number: Int) -> Bool {
   0 <= screen < plan.downloads.size and any each in plan.downloads[screen] { each == number }
 }
 
