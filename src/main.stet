@@ -10,6 +10,7 @@ import ./last { LastManifest, LastProblem, LastRelease }
 import ./manifest { Manifest }
 import ./plan { BadProposal }
 import ./prefetch { Threshold }
+import ./prefetch_rules { prefetch_is_right, prefetches_rightly }
 import ./release { Release }
 import ./release_rules { follows, release_follows }
 import ./replay { Replay }
@@ -82,6 +83,7 @@ fn run(options: Options) {
           compared.old_way.plan.app.matches(description)
             and manifest.is_of(compared)
             and keeps_rules(manifest, description)
+            and prefetches_rightly(manifest, description, options.prefetch)
             and (if options.last is none {
               manifest.stands_alone()
             } else {
@@ -117,6 +119,7 @@ fn run(options: Options) {
 
     manifest = Manifest.of_release(release).with_prefetch(release.comparison, options.prefetch)
     proof rules_are_kept(release.comparison, manifest)
+    proof prefetch_is_right(manifest, release.comparison.winner(), options.prefetch)
     prove every carried: Comparison {
       if release.is_between(carried, fresh, earlier) {
         every description: Description {
@@ -131,6 +134,7 @@ fn run(options: Options) {
   } else {
     manifest = Manifest.new(fresh).with_prefetch(fresh, options.prefetch)
     proof rules_are_kept(fresh, manifest)
+    proof prefetch_is_right(manifest, fresh.winner(), options.prefetch)
     publish(manifest, fresh)
   }
 }

@@ -3,7 +3,7 @@ import json { Json }
 import ./app { Amount }
 import ./comparison { Comparison }
 import ./plan { Plan }
-import ./prefetch { Threshold, list_prefetches }
+import ./prefetch { Threshold, is_prefetch_list, list_prefetches }
 import ./release { Decision, Release }
 import ./replay { Replay, Totals, bytes_fetched, bytes_fetched_on, requests_made }
 
@@ -95,7 +95,7 @@ pub spec fn Manifest.stands_alone(self) -> Bool {
 }
 
 pub fn Manifest.new(comparison: Comparison) -> Manifest {
-  claim result.is_of(comparison) and result.stands_alone()
+  claim result.is_of(comparison) and result.stands_alone() and result.has_no_prefetch()
 
   with_ids(comparison, List.filled_by(comparison.shipped().bundles.size, number => Amount(number)))
 }
@@ -108,7 +108,7 @@ pub spec fn Manifest.is_of_release(self, release: Release) -> Bool {
 }
 
 pub fn Manifest.of_release(release: Release) -> Manifest {
-  claim result.is_of_release(release)
+  claim result.is_of_release(release) and result.has_no_prefetch()
 
   Manifest {
     ..with_ids(release.comparison, release.numbering.ids),
@@ -117,8 +117,36 @@ pub fn Manifest.of_release(release: Release) -> Manifest {
   }
 }
 
+pub spec fn Manifest.has_no_prefetch(self) -> Bool {
+  every entry in @screens { entry.prefetch is none }
+}
+
+// Rule 13. The two manifests differ in nothing but their screens' lists to prefetch.
+spec fn same_but_for_prefetch(this: Manifest, that: Manifest) -> Bool {
+  Manifest { ..this, screens: that.screens } == that
+    and this.screens.size == that.screens.size
+    and every at, entry in this.screens {
+      ScreenEntry { ..entry, prefetch: that.screens[at].prefetch } == that.screens[at]
+    }
+}
+
+pub spec fn lists_prefetches(manifest: Manifest, plan: Plan, percent: Threshold?) -> Bool {
+  threshold = percent else return manifest.has_no_prefetch()
+  every at, entry in manifest.screens {
+    any numbers: List<Size> {
+      is_prefetch_list(numbers, plan, threshold, at)
+        and (every number in numbers { number < manifest.bundles.size })
+        and entry.prefetch == numbers.map(number => manifest.bundles[number].id)
+    }
+  }
+}
+
 // Ends each screen's entry with the bundles to prefetch, if there's a percent.
 pub fn Manifest.with_prefetch(take self, comparison: Comparison, percent: Threshold?) -> Manifest {
+  proved require @is_of(comparison) and @has_no_prefetch()
+  claim same_but_for_prefetch(result, old self) and result.is_of(comparison)
+  claim lists_prefetches(result, comparison.winner(), percent)
+
   threshold = percent else return self
   var manifest = self
   for at, numbers in list_prefetches(comparison.shipped(), threshold) {
@@ -131,7 +159,7 @@ pub fn Manifest.with_prefetch(take self, comparison: Comparison, percent: Thresh
 fn with_ids(comparison: Comparison, ids: [Amount]) -> Manifest {
   require ids.size == comparison.shipped().bundles.size
   claim result.is_of(comparison) and result.ids() == ids
-  claim result.release is none and result.next_id is none
+  claim result.release is none and result.next_id is none and result.has_no_prefetch()
 
   old_replay = comparison.old_way.replay
   new_replay = comparison.new_way.replay
@@ -169,6 +197,7 @@ fn screen_entries(
   require old_replay.bytes_by_screen.size == plan.app.screens.size
   require new_replay.bytes_by_screen.size == plan.app.screens.size
   claim lists_screens(result, plan, ids)
+  claim every entry in result { entry.prefetch is none }
   claim result.map(each => each.replayed_bytes.old_plan) == old_replay.bytes_by_screen
   claim result.map(each => each.replayed_bytes.new_plan) == new_replay.bytes_by_screen
 

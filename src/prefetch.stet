@@ -46,7 +46,13 @@ spec fn may_prefetch(plan: Plan, screen: Int, number: Int) -> Bool {
     and (plan.app.screens[screen].is_admin or plan.bundles[number].is_public)
 }
 
-pub spec fn is_ascending(numbers: [Size]) -> Bool {
+pub spec fn is_prefetch_list(numbers: [Size], plan: Plan, percent: Int, screen: Int) -> Bool {
+  is_ascending(numbers) and every number: Size {
+    numbers.has(number) == should_prefetch(plan, percent, screen, number)
+  }
+}
+
+spec fn is_ascending(numbers: [Size]) -> Bool {
   every later in 0..numbers.size {
     every earlier in 0..later { numbers[earlier] < numbers[later] }
   }
@@ -55,11 +61,7 @@ pub spec fn is_ascending(numbers: [Size]) -> Bool {
 // Returns, for each screen, the bundles that it prefetches, in the plan's order.
 pub fn list_prefetches(plan: Plan, percent: Threshold) -> List<List<Size>> {
   claim result.size == plan.app.screens.size
-  claim every screen, numbers in result {
-    is_ascending(numbers) and every number: Size {
-      numbers.has(number) == should_prefetch(plan, percent, screen, number)
-    }
-  }
+  claim every screen, numbers in result { is_prefetch_list(numbers, plan, percent, screen) }
 
   likely = likely_next_screens(plan.app, percent)
   List.filled_by(likely.size, screen => bundles_to_prefetch(plan, screen, likely[screen]))

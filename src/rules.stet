@@ -33,7 +33,7 @@ spec fn is_well_formed(manifest: Manifest, description: Description) -> Bool {
 }
 
 // Whether the screen at this position fetches the bundle at that one.
-spec fn fetches(manifest: Manifest, at: Int, number: Int) -> Bool {
+pub spec fn fetches(manifest: Manifest, at: Int, number: Int) -> Bool {
   0 <= at < manifest.screens.size
     and 0 <= number < manifest.bundles.size
     and any id in manifest.screens[at].bundles { id == manifest.bundles[number].id }

@@ -1,7 +1,7 @@
 // Carries each of a plan's rules over from positions to names.
 part of rules
 
-spec fn is_manifest_of(manifest: Manifest, plan: Plan, description: Description) -> Bool {
+pub spec fn is_manifest_of(manifest: Manifest, plan: Plan, description: Description) -> Bool {
   plan.app.matches(description)
     and describes(manifest, plan)
     and manifest.ids().all_distinct(id => id)
@@ -12,7 +12,7 @@ proof fn ids_are_known(manifest: Manifest, plan: Plan, description: Description)
   claim is_well_formed(manifest, description)
 }
 
-proof fn fetched_by_id(manifest: Manifest, plan: Plan, description: Description) {
+pub proof fn fetched_by_id(manifest: Manifest, plan: Plan, description: Description) {
   require is_manifest_of(manifest, plan, description)
   claim every at, fetched in plan.downloads {
     every number in 0..plan.bundles.size {
