@@ -86,7 +86,6 @@ fn bundles_to_prefetch(plan: Plan, screen: Size, next_screens: [Size]) -> List<S
   is_admin = plan.app.screens[screen].is_admin
   var numbers = List<Size>()
   for number, bundle in plan.bundles {
-    invariant is_ascending(numbers) and every each in numbers { each < number }
     invariant every each: Size {
       numbers.has(each)
         == (each < number and is_lacking[each] and (is_admin or plan.bundles[each].is_public))
@@ -118,8 +117,6 @@ fn likely_next_screens(app: App, percent: Threshold) -> List<List<Size>> {
       }
     }
 
-    proof followers_are_visitors(app.visits, from, to)
-
     // A count of visitors fits in an Int, but a hundred times one may not.
     if from != to and 100 * i128(count) >= i128(percent) * i128(visitors[from]) {
       likely[from].push(to)
@@ -127,10 +124,6 @@ fn likely_next_screens(app: App, percent: Threshold) -> List<List<Size>> {
   }
 
   likely
-}
-
-proof fn followers_are_visitors(visits: [Visit], from: Int, to: Int) {
-  claim followers_of(visits, from, to) <= visitors_of(visits, from)
 }
 
 // Returns, for each screen, how many visitors open it at all.

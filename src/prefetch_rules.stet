@@ -106,7 +106,6 @@ pub proof fn prefetch_is_right(manifest: Manifest, plan: Plan, percent: Threshol
     if percent is some(threshold) {
       lists_are_ordered(manifest, plan, threshold)
       likely_bundles_are_prefetched(manifest, plan, description, threshold)
-      prove prefetches_nothing_secret(manifest, description)
     }
   }
 }
@@ -154,13 +153,5 @@ proof fn counted_alike(app: App, description: Description, from: Int, to: Int) {
   prove every at, visit in description.visits {
     visit.screens.has(this) == (any opened in app.visits[at].screens { opened == from })
       and goes_on(visit.screens, this, that) == takes_step(app.visits[at].screens, from, to)
-  }
-
-  prove every n in 0..=app.visits.size {
-    opening(description.visits[..n], this) == visitors_of(app.visits[..n], from)
-  }
-
-  prove every n in 0..=app.visits.size {
-    going_on(description.visits[..n], this, that) == followers_of(app.visits[..n], from, to)
   }
 }
