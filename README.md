@@ -40,7 +40,7 @@ caught.
 | `plan` | `new_accepted`, or `new_rejected` if the bundles are the old plan's |
 | `replay` | The `bytes` and `requests` of all the visits, for `old_plan` and `new_plan` |
 | `bundles` | Each has an `id`, its `modules`, its `bytes`, and whether it's `public`. Serve the others only to administrators |
-| `screens` | Each has its `name`, its `bundles`, the `needed_bytes` of its own modules, the `fetched_bytes` of its bundles, and the `replayed_bytes` that all the visitors fetched on opening it, under each plan |
+| `screens` | Each has its `name`, its `bundles`, the `needed_bytes` of its own modules, the `fetched_bytes` of its bundles, and the `replayed_bytes` that all the visitors fetched on opening it, under each plan. Only with `--prefetch`, it ends with `prefetch` |
 | `release` | Only with `--last`. The `choice`, `carried` or `fresh`, and for `carried_plan` and `fresh_plan`, the replay's `bytes` and `requests`, and its `returning_bytes` and `returning_requests` if every visitor were returning |
 | `next_id` | Only with `--last`. The id that the next new bundle would get |
 
@@ -71,6 +71,24 @@ A plan's *release cost* is `returning_percent` times the cost of its replay with
 bundles, plus (100 - `returning_percent`) times its usual cost. The carried plan ships, as the
 manifest's new plan, if its release cost is no higher than the fresh plan's and it wouldn't be rejected.
 
+## Prefetching the next screens
+    tmp/main --prefetch 30 demo/shop.json > tmp/manifest.json
+
+With `--prefetch PERCENT`, a whole number from 1 to 100, each screen's entry ends with `prefetch`: the
+ids of the bundles to download while idle, once the screen has loaded.
+
+A screen's *visitors* are those whose visit opens it at all. Another screen is *likely next* if at least
+PERCENT in 100 of them open it directly afterward. A visit counts its `count` once in each total, however
+often it repeats the screen or the step. The list has the likely next screens' bundles that the screen
+doesn't already have, each once and in the manifest's order, and may be empty. They're the bundles of
+the plan that ships, also after a rejection or with `--last`, unchanged or not.
+
+**A public screen never prefetches administrator-only code.** If an administrator's screen is likely
+next, only its public bundles are listed.
+
+**A low PERCENT wastes bytes that no figure shows.** Every visitor prefetches the list, also those who
+leave or go elsewhere, and the request limit, the replay and the choice of plan all leave it out.
+
 ## How merges are chosen
 1. While a screen is over the limit, make the merge that wastes the fewest of the visitors' bytes for
    each request that it takes from such screens.
@@ -86,6 +104,7 @@ groups, and also with the screens and the different visits. On generated applica
 with 300 screens and 10,000 visits took about 3 seconds, and three times as many of each took about a
 minute. With many empty modules and a generous limit, 10,000 took up to half a minute. `--last`
 added little after a small release, and about doubled the time when the last bundles were no help.
+`--prefetch` added little.
 
 ## What's proved
 Whenever the command exits with 0, other than for `--help`, its standard output is just one manifest,
@@ -115,6 +134,15 @@ ones by name.
 - A last manifest that has the right fields is refused on reading exactly when it repeats an id or a
   module, or leaves no `next_id` above its ids. Numbering fails exactly when `next_id` would overflow.
 
+For `--prefetch`, these are proved, and [src/prefetch_rules.stet](src/prefetch_rules.stet) states the
+first three by name.
+- A screen prefetches a bundle exactly when one of its likely next screens uses it, it doesn't have it
+  already, and the bundle is public or the screen is an administrator's. That includes counting the
+  visitors, to find which screens are likely next.
+- Each list has only the manifest's ids, each once and in the order of its bundles.
+- With the option every screen has a list, and without it none does.
+- Adding the lists to a manifest changes nothing else in it.
+
 It's also proved that resolving names drops, adds and changes nothing: not a screen's modules or its
 `admin` flag, and not a visit's screens, their order or its count. A description that has the right
 fields is refused exactly when it has a repeated or unknown name, a public screen that needs a marked
@@ -123,7 +151,8 @@ module, a limit of 1 with a screen that needs both kinds of code, or totals that
 ## What's checked on every run
 It's proved that no manifest skips these checks. If one fails, the command exits with 4.
 - A public bundle holds no module that's marked `admin_only` or that no public screen needs, and a
-  public screen fetches only public bundles.
+  public screen fetches only public bundles. So no such module reaches a public screen, by its
+  `bundles` or its `prefetch`.
 - No screen is over the request limit.
 - The Rust module's first grouping puts two modules together exactly when the same screens need them.
 
@@ -141,6 +170,7 @@ It's proved that no manifest skips these checks. If one fails, the command exits
 - That a printed manifest is read back rightly as the next run's last one. The proofs cover one run,
   and generated chains of releases check that an id never comes to name different code.
 - That saving requests never raises the real visitors' cost, and never causes a rejection.
+- That a run with `--prefetch` chooses the same plan and ids as a run without it.
 - How long merging takes.
 - The JSON's field names and defaults, the options, the messages and which code a failure exits with.
 - That the same description gives the same manifest, and the order of its bundles.
