@@ -111,8 +111,8 @@ Whenever the command exits with 0, other than for `--help`, its standard output 
 as JSON that reads back the same, for the description that it read.
 [src/rules.stet](src/rules.stet) states the rules by the names in those two. These hold whatever
 merges the Rust module or the new merging proposes, and whatever a last manifest says:
-- Every screen receives all the modules that it needs. It fetches only bundles that hold one of them,
-  each once, under either plan.
+- Every screen receives all the modules that it needs. To load, it fetches only bundles that hold one of
+  them, each once, under either plan.
 - Each module's name is listed once, in exactly one bundle, and no other name is listed. No two bundles
   have the same id.
 - Every figure is right: a bundle's `bytes`, a screen's `needed_bytes`, `fetched_bytes` and
