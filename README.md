@@ -107,35 +107,36 @@ added little after a small release, and about doubled the time when the last bun
 `--prefetch` added little.
 
 ## What's proved
-Whenever the command exits with 0, other than for `--help`, its standard output is just one manifest,
-as JSON that reads back the same, for the description that it read.
-[src/rules.stet](src/rules.stet) states the rules by the names in those two. These hold whatever
-merges the Rust module or the new merging proposes, and whatever a last manifest says:
+Whenever the command exits with 0, other than for `--help`, its standard output is just one JSON
+manifest, for the description that it read. These rules then hold, whatever merges are chosen and
+whatever a last manifest says. [src/rules.stet](src/rules.stet) states the main ones.
 - Every screen receives all the modules that it needs. To load, it fetches only bundles that hold one of
   them, each once, under either plan.
-- Each module's name is listed once, in exactly one bundle, and no other name is listed. No two bundles
+- Each module is listed once, in exactly one bundle, and the bundles list nothing else. No two bundles
   have the same id.
 - Every figure is right: a bundle's `bytes`, a screen's `needed_bytes`, `fetched_bytes` and
-  `replayed_bytes`, and the replay's `bytes` and `requests`. The replay's figures each stand under
-  their own plan, and a plan's `replayed_bytes` add up to its total.
-- The new plan is rejected exactly when its total bytes or its cost are higher, so the plan in the
-  manifest never fetches more than the old one, and never costs more.
-- Neither plan splits a group of the first grouping.
+  `replayed_bytes`, and the replay's `bytes` and `requests`. The two plans' figures are never mixed up,
+  and a plan's `replayed_bytes` add up to its total.
+- The new plan is rejected exactly when its replayed bytes or its cost are higher than the old plan's.
+  So the visits never fetch more in total than under the old plan, and never cost more. **One screen
+  may still fetch far more,** above all if few visits open it, or none. The totals start from an empty
+  cache, and leave out prefetching.
+- Modules that exactly the same screens need share a bundle, under either plan.
 
 With `--last`, these are proved too. [src/release_rules.stet](src/release_rules.stet) states the main
-ones by name.
-- A bundle has an id of the last release exactly when it has that bundle's modules, `bytes` and
-  `public`, and no module that's marked as edited.
+ones.
+- A bundle keeps an id of the last release exactly when it's unchanged: it has the same modules, `bytes`
+  and `public` as the bundle with that id, and no module that's marked as edited.
 - The other bundles are numbered in order from the last `next_id`, or else from after the highest id,
   or else from 0. The new `next_id` comes next, so it's above every id and never falls.
-- The four figures of each plan under `release` are right for that plan.
+- Under `release`, each plan's four figures are right.
 - The carried plan ships exactly when its release cost is no higher than the fresh plan's, and it
   neither fetches nor costs more than the old plan.
-- A last manifest that has the right fields is refused on reading exactly when it repeats an id or a
-  module, or leaves no `next_id` above its ids. Numbering fails exactly when `next_id` would overflow.
+- A last manifest whose fields have the right types, with no negative number, is refused exactly when it
+  repeats an id or a module, its `next_id` isn't above all its ids, or the new `next_id` would overflow.
 
 For `--prefetch`, these are proved, and [src/prefetch_rules.stet](src/prefetch_rules.stet) states the
-first three by name.
+first three.
 - A screen prefetches a bundle exactly when one of its likely next screens uses it, it doesn't have it
   already, and the bundle is public or the screen is an administrator's. That includes counting the
   visitors, to find which screens are likely next.
@@ -143,10 +144,15 @@ first three by name.
 - With the option every screen has a list, and without it none does.
 - Adding the lists to a manifest changes nothing else in it.
 
-It's also proved that resolving names drops, adds and changes nothing: not a screen's modules or its
-`admin` flag, and not a visit's screens, their order or its count. A description that has the right
-fields is refused exactly when it has a repeated or unknown name, a public screen that needs a marked
-module, a limit of 1 with a screen that needs both kinds of code, or totals that could overflow.
+About the description, these are proved:
+- The plans are made for just what it says: each screen's modules and `admin` flag, and each visit's
+  screens, their order and its count.
+- If its fields have the right types and ranges (no empty name, negative size or `count` below 1, for
+  example), it's refused exactly when:
+  - two modules or two screens have the same name, or it uses a name that it doesn't define,
+  - a public screen needs a module that's marked `admin_only`,
+  - the limit is 1, and a screen needs both public and administrator-only code, or
+  - its totals could overflow.
 
 ## What's checked on every run
 It's proved that no manifest skips these checks. If one fails, the command exits with 4.
@@ -165,6 +171,7 @@ It's proved that no manifest skips these checks. If one fails, the command exits
   accept.
 - Which groups the carried plan joins, against a slow model, and that it makes no merge to save
   requests.
+- That the fresh plan is the one that would ship without `--last`.
 - That planning a description against its own manifest, with nothing edited, changes no bundle and no
   id.
 - That a printed manifest is read back rightly as the next run's last one. The proofs cover one run,
