@@ -598,3 +598,48 @@ test "a percent that isn't a whole number from 1 to 100 is refused" with scenari
     expect run.exit_code == 2 and run.stdout == "" and run.stderr.contains("--prefetch")
   })
 }
+
+const four_modules = "a:29000 b:30000 c:20000 d:31000"
+
+test "listing the screens in another order keeps every id" with scenarios {
+  site = describe(four_modules, "y:b,c,d x:a,b,c z:c", "1000:x 100:y 1000:z", 2, 1000)
+  with_tool(() => {
+    expect in_brief(run_after(last_manifest("0:90000:a,b,d 1:20000:c"), site)) == [
+      "new_accepted: 170000000 bytes in 3200 to 141000000 bytes in 3200",
+      "a,b,d:90000 c:20000",
+      "y:0,1 81000/110000 11000000/11000000",
+      "x:0,1 79000/110000 110000000/110000000",
+      "z:1 20000/20000 49000000/20000000",
+      "carried: ids 0 1, then 2",
+      "carried plan: 141000000 bytes in 3200, returning 0 in 0",
+      "fresh plan: 141000000 bytes in 3200, returning 0 in 0",
+    ]
+  })
+}
+
+test "the old merging takes Zoo before about" with scenarios {
+  screens = "about:b,c,d Zoo:a,b,c cart:c"
+  site = describe(four_modules, screens, "1000:Zoo 100:about 1000:cart", 2, 1000)
+  with_tool(() => {
+    expect in_brief(run_prefetching(50, site)) == [
+      "new_accepted: 170000000 bytes in 3200 to 141000000 bytes in 3200",
+      "a,b,d:90000 c:20000",
+      "about:0,1 81000/110000 11000000/11000000 []",
+      "Zoo:0,1 79000/110000 110000000/110000000 []",
+      "cart:1 20000/20000 49000000/20000000 []",
+    ]
+  })
+}
+
+test "the old merging takes p10 before p2" with scenarios {
+  with_tool(() => {
+    expect regroup(four_modules, "p2:a,b,c p10:b,c,d p3:c", "1000:p2 100:p10 1000:p3") == [
+      "new_rejected: 137100000 bytes in 3200 to 141000000 bytes in 3200",
+      "a:29000 b,c:50000 d:31000",
+      "p2:0,1 79000/79000 79000000/110000000",
+      "p10:1,2 81000/81000 8100000/11000000",
+      "p3:1 20000/50000 50000000/20000000",
+      "{kept_old_plan} fetches 3,900,000 bytes more",
+    ]
+  })
+}
