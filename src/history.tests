@@ -7,7 +7,7 @@ import ./comparison { Comparison }
 import ./last { LastRelease }
 import ./manifest { BundleEntry, Manifest }
 import ./release { Choice, Decision, Figures, Release }
-import ./samples { Shape, random_description, random_last }
+import ./samples { Shape, crowded_description, random_description, random_last }
 
 fn plan_afresh(description: Description) -> Manifest {
   app = App.new(description)
@@ -117,6 +117,35 @@ test "nor does it after no last release, or after a scattered one" (seed: u32) {
   site = random_site(seed, each(Shape.all))
   expect_settled(plan_afresh(site), site)
   expect_settled(plan_after(random_last(seed, App.new(site)), site), site)
+}
+
+// With the lists to prefetch, and with the screens' entries sorted by name.
+fn plan_in_any_order(last: LastRelease?, description: Description) -> Manifest {
+  app = App.new(description)
+  fresh = Comparison.run(app)
+  var manifest = if last is some(earlier) {
+    release = Release.new(fresh, earlier)
+    Manifest.of_release(release).with_prefetch(release.comparison, 30)
+  } else {
+    Manifest.new(fresh).with_prefetch(fresh, 30)
+  }
+
+  expect manifest.screens.map(each => each.name) == description.screens.map(each => each.name)
+  manifest.screens.sort_by(each => each.name[..])
+  manifest
+}
+
+test "the order of the screens changes nothing in a manifest but the order of its screens" (
+  seed: u32,
+) {
+  // A small site's plans seldom depend on the order of the merges, but a crowded one's do.
+  site = each(random_site(seed, :small), crowded_description(seed, visited_screens: 20))
+  var reordered = copy site, rng = random.new(seed ^ 2)
+  rng.shuffle(edit reordered.screens)
+  expect plan_in_any_order(none, reordered) == plan_in_any_order(none, site)
+  for last in [read_back(plan_afresh(site)), random_last(seed, App.new(site))] {
+    expect plan_in_any_order(last, reordered) == plan_in_any_order(last, site)
+  }
 }
 
 fn slow_kept_id(bundle: BundleEntry, last: LastRelease, site: Description) -> Int? {

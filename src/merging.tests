@@ -1,7 +1,6 @@
-import random
 import ./app { App, Visit }
 import ./replay { Replay }
-import ./samples { Shape, random_app, sketch }
+import ./samples { Shape, crowded_description, random_app, sketch }
 
 fn one_bundle_each(app: App) -> Plan {
   Plan.new(app, List.filled_by(app.modules.size, at => Size(at)))
@@ -207,27 +206,6 @@ test "saving requests keeps to the spare bytes in the replay, and never raises i
   }
 }
 
-// Enough modules, with enough ties and empty ones, for a part to lose many of its offers.
-fn crowded_app(seed: u32, visited_screens: Int) -> App {
-  var rng = random.new(seed), modules = "", screens = "", visits = ""
-  for at in 0..60 {
-    modules.add("{at}:{[0, 1, 10, 10, 35, 200, 900][rng.below(7)]} ")
-  }
-
-  for at in 0..24 {
-    screens.add(" {at}:")
-    for needed in 0..60 {
-      if rng.below(2) == 0 { screens.add("{needed},") }
-    }
-
-    if at < visited_screens {
-      visits.add(" {[1, 2, 7, 100][rng.below(4)]}:{at},{rng.below(visited_screens)}")
-    }
-  }
-
-  sketch(modules, screens, visits, limit: 1 + rng.below(35), cost: [5, 5000][rng.below(2)])
-}
-
 // Keeps no offers, and prices every pair afresh at each step.
 fn Merger.run_slowly(edit self) {
   loop {
@@ -244,7 +222,7 @@ fn Merger.run_slowly(edit self) {
 }
 
 test "keeping offers for later never changes a merge" (seed: u32) {
-  app = crowded_app(seed, visited_screens: each(24, 4))
+  app = App.new(crowded_description(seed, visited_screens: each(24, 4)))
   plan = one_bundle_each(app)
   for goal in [Goal.meet_limit, :save_requests(app.request_cost, each(0, 3000))] {
     var slow = Merger.new(plan, goal)

@@ -102,6 +102,28 @@ pub fn random_description(seed: u32, shape: Shape) -> Description {
 
 pub fn random_app(seed: u32, shape: Shape) -> App { App.new(random_description(seed, shape)) }
 
+// An application with 60 modules and 24 screens, which takes many merges. It has enough ties and
+// empty modules for a part to lose many of its offers.
+pub fn crowded_description(seed: u32, visited_screens: Int) -> Description {
+  var rng = random.new(seed), modules = "", screens = "", visits = ""
+  for at in 0..60 {
+    modules.add("{at}:{[0, 1, 10, 10, 35, 200, 900][rng.below(7)]} ")
+  }
+
+  for at in 0..24 {
+    screens.add(" {at}:")
+    for needed in 0..60 {
+      if rng.below(2) == 0 { screens.add("{needed},") }
+    }
+
+    if at < visited_screens {
+      visits.add(" {[1, 2, 7, 100][rng.below(4)]}:{at},{rng.below(visited_screens)}")
+    }
+  }
+
+  describe(modules, screens, visits, limit: 1 + rng.below(35), cost: [5, 5000][rng.below(2)])
+}
+
 // A last release that scatters the application's modules over a few bundles, with no regard for the
 // rules. Some modules are new since then, some are gone, and some sizes and kinds are out of date.
 pub fn random_last(seed: u32, app: App) -> LastRelease {
