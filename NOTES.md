@@ -30,6 +30,8 @@ A plan's *cost* is its replayed bytes, plus `request_cost` for each replayed req
 12. A screen prefetches only bundles that one of its likely next screens uses, and none that it already
     has.
 13. `--prefetch` changes nothing else in the manifest.
+14. The order in which the screens are listed changes nothing in a manifest but the order of its
+    `screens`.
 
 ## Other rules
 - The request limit is the most bundles that one screen may need, on an empty cache.
@@ -56,8 +58,8 @@ A plan's *cost* is its replayed bytes, plus `request_cost` for each replayed req
 - Modules that no screen needs share one bundle, which isn't public and which no screen fetches.
 - An administrator's screen fetches public bundles too. If it needs both kinds of code, a limit of 1
   is refused.
-- The old merging takes the screens in the order given, and merges each one's two smallest bundles of
-  the same kind until that screen meets the limit.
+- The old merging merges each screen's two smallest bundles of the same kind, until that screen meets
+  the limit.
 - Two modules, or two screens, can't have the same name. A module that a screen lists twice counts
   once.
 - A description is refused if its totals could pass 2^63 - 1, as they would if every visitor fetched

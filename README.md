@@ -90,6 +90,12 @@ next, only its public bundles are listed.
 leave or go elsewhere, and the request limit, the replay and the choice of plan all leave it out.
 
 ## How merges are chosen
+The old merging takes the screens in the order of their names, compared byte by byte in UTF-8, so `Zoo`
+comes before `about`, and `p10` before `p2`. The order in which you list them changes nothing but the
+order of the manifest's `screens`. But **renaming a screen can change the plan,** and with it the ids,
+even under `--last`.
+
+The new merging has two steps:
 1. While a screen is over the limit, make the merge that wastes the fewest of the visitors' bytes for
    each request that it takes from such screens.
 2. Then make the merges whose saved requests are worth more than their waste, best first. The real
@@ -171,6 +177,7 @@ It's proved that no manifest skips these checks. If one fails, the command exits
   accept.
 - Which groups the carried plan joins, against a slow model, and that it makes no merge to save
   requests.
+- That the order in which the screens are listed changes nothing else in the manifest.
 - That the fresh plan is the one that would ship without `--last`.
 - That planning a description against its own manifest, with nothing edited, changes no bundle and no
   id.

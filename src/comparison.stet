@@ -1,5 +1,5 @@
 // Makes the old plan and the new one, replays both, and decides which of them ships.
-import ./app { App }
+import ./app { App, Screen }
 import ./grouping { is_grouped_by_users, keeps_groups }
 import ./homes { join_by_home }
 import ./last { LastRelease }
@@ -93,10 +93,14 @@ fn old_plan(take groups: Plan) -> Plan {
     identical(result.app, old groups.app) and keeps_groups(result)
   }
 
-  // The Rust module is told the real groups and the real limit, and the plan has just its merges.
+  // The Rust module is told the real groups, the real limit, and each screen's groups in the order
+  // of the screens' names. The plan has just its merges.
   claim before OldBundler.merge_smallest(told, downloads, limit) {
     limit == (old groups).app.request_limit
-      and downloads == (old groups).downloads
+      and (any order: List<Size> {
+        is_name_order(order, (old groups).app.screens)
+          and downloads == order.map(at => (old groups).downloads[at])
+      })
       and told.size == (old groups).bundles.size
       and every number, bundle in (old groups).bundles {
         told[number].bytes == bundle.bytes and told[number].is_public == bundle.is_public
@@ -111,7 +115,23 @@ fn old_plan(take groups: Plan) -> Plan {
   }
 
   sizes = groups.bundles.map(bundle => Group { bytes: bundle.bytes, is_public: bundle.is_public })
-  groups.merged(OldBundler.merge_smallest(sizes, groups.downloads, groups.app.request_limit))
+  by_name = name_order(groups.app.screens).map(at => groups.downloads[at])
+  groups.merged(OldBundler.merge_smallest(sizes, by_name, groups.app.request_limit))
+}
+
+// The list has each screen's position once, and their names ascend.
+spec fn is_name_order(order: [Size], screens: [Screen]) -> Bool {
+  order.size == screens.size
+    and (every at in order { at < screens.size })
+    and (every at in 0..screens.size { order.has(at) })
+    and every i in 1..order.size { screens[order[i - 1]].name <= screens[order[i]].name }
+}
+
+// Names are compared byte by byte. No two are the same, so the order given never breaks a tie.
+fn name_order(screens: [Screen]) -> List<Size> {
+  claim is_name_order(result, screens)
+
+  List.filled_by(screens.size, at => Size(at)).sorted_by(at => screens[at].name[..])
 }
 
 // Requests are only saved with bytes that the old plan fetched anyway, and never at a higher cost,

@@ -14,6 +14,13 @@ test "the new plan ships if it fetches fewer bytes" {
   expect not comparison.rejects_new_plan()
 }
 
+// In UTF-16, the emoji would come before the full-width letter.
+test "screens are ordered by the bytes of their names in UTF-8" {
+  app = sketch("", "😀 p2 é about Ａ p10 !Zoo z p")
+  expect name_order(app.screens).map(at => app.screens[at].name).join(" ")
+    == "Zoo about p p10 p2 z é Ａ 😀"
+}
+
 test "the new plan ships on a tie" {
   app = dashboard(limit: each(3, Int.max_value()))
   comparison = Comparison.run(app)
