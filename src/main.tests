@@ -643,3 +643,38 @@ test "the old merging takes p10 before p2" with scenarios {
     ]
   })
 }
+
+const one_byte_apart = "a:10000000000000001 b:10000000000000000 c:0"
+
+test "with huge modules, one wasted byte decides which merge meets the limit" with scenarios {
+  site = describe(one_byte_apart, "s:a,b,c t:c u:a v:b", "1:s 1:t 1:u 1:v", 2, 1000)
+  expected: List<Text> = [
+    "new_accepted: 50000000000000002 bytes in 5 to 50000000000000002 bytes in 5",
+    "a:10000000000000001 b,c:10000000000000000",
+    "s:0,1 20000000000000001/20000000000000001 20000000000000001/20000000000000001",
+    "t:1 0/10000000000000000 10000000000000000/10000000000000000",
+    "u:0 10000000000000001/10000000000000001 10000000000000001/10000000000000001",
+    "v:1 10000000000000000/10000000000000000 10000000000000000/10000000000000000",
+  ]
+
+  figures = "50000000000000002 bytes in 5, returning 50000000000000002 in 5"
+  with_tool(() => {
+    expect in_brief(run_command("", input: json.encode(site))) == expected
+    expect in_brief(run_after(last_manifest(""), site))
+      == expected + ["carried: ids 0 1, then 2", "carried plan: {figures}", "fresh plan: {figures}"]
+  })
+}
+
+test "with a huge request cost, a few wasted bytes decide which merge saves requests"
+    with scenarios {
+  screens = "x:a,b,d y:b z:b,c,d"
+  with_tool(() => {
+    expect regroup("a:6 b:9 c:4 d:4", screens, "3:x 2:y 3:z", cost: 50_000_000_000_000_000) == [
+      "new_accepted: 164 bytes in 14 to 154 bytes in 11",
+      "a:6 b,c,d:17",
+      "x:0,1 19/23 69/69",
+      "y:1 9/17 26/34",
+      "z:1 17/17 69/51",
+    ]
+  })
+}
