@@ -1,6 +1,8 @@
 import ./app { App, Visit }
+import ./comparison { Comparison }
+import ./homes { join_by_home }
 import ./replay { Replay }
-import ./samples { Shape, crowded_description, random_app, sketch }
+import ./samples { Shape, crowded_description, random_app, random_last, sketch }
 
 fn one_bundle_each(app: App) -> Plan {
   Plan.new(app, List.filled_by(app.modules.size, at => Size(at)))
@@ -79,11 +81,12 @@ test "only the real visitors' waste adds up against the spare bytes" {
   expect thrifty(app, 9) == [0, 1, 2, 3]
 }
 
-// The model keeps a bundle as a list of modules, and prices every pair afresh at each step.
-type Model { app: read App, bundles: List<List<Size>> }
+// The model keeps a bundle as a list of modules, and prices every pair afresh at each step. Its
+// prices are whole numbers, so nothing is rounded.
+type Model { app: read App, bundles: List<List<Size>>, merges: List<List<Size>> = [] }
 
-fn Model.new(app: App) -> Model {
-  Model { app, bundles: List.filled_by(app.modules.size, at => List.filled(1, Size(at))) }
+fn Model.new(app: App, start: Plan) -> Model {
+  Model { app, bundles: start.bundles.map(bundle => bundle.modules) }
 }
 
 fn Model.fetches(self, screen: Size, bundle: [Size]) -> Bool {
@@ -130,8 +133,8 @@ fn Model.relieved(self, a: [Size], b: [Size]) -> Int {
   count
 }
 
-fn Model.cheapest(self, price: fn([Size], [Size]) -> F64?) -> (Size, Size)? {
-  var priced = List<(F64, Size, Size)>()
+fn Model.cheapest(self, price: fn([Size], [Size]) -> i128?) -> (Size, Size)? {
+  var priced = List<(i128, Size, Size)>()
   for later, a in @bundles {
     for earlier, b in @bundles[..later] {
       if @app.is_public[a[0]] != @app.is_public[b[0]] { continue }
@@ -147,6 +150,7 @@ fn Model.merge(edit self, later: Size, earlier: Size) {
   a = @bundles.remove(later)
   b = @bundles.remove(earlier)
   @bundles.push(a + b)
+  @merges.push((a + b).sorted())
 }
 
 fn Model.bundle_of(self) -> List<Size> {
@@ -156,26 +160,55 @@ fn Model.bundle_of(self) -> List<Size> {
   })
 }
 
-test "meeting the limit agrees with a slow model" (seed: u32) {
-  app = random_app(seed, each(Shape.all))
-  var model = Model.new(app)
+// The modules of each real merge, in order. A wrong choice often leads to the same bundles in the
+// end, so those alone would hide it.
+fn merges_made(start: Plan, goal: Goal) -> List<List<Size>> {
+  var merger = Merger.new(start, goal), members = start.bundles.map(bundle => bundle.modules)
+  merger.run()
+  members.grow_to(merger.parts.size, [])
+  for number, part in merger.parts {
+    later = part.merged_into else continue
+    members[later] = (members[later] + members[number]).sorted()
+  }
+
+  members.split_off(start.bundles.size)
+}
+
+// A merge relieves at most 6 screens, so its waste for each 60 requests is a whole number.
+fn expect_fitted(start: Plan, bundle_of: [Size]) {
+  var model = Model.new(start.app, start)
   loop {
     (later, earlier) = model.cheapest((a, b) => {
       relieved = model.relieved(a, b)
-      if relieved > 0 { F64(model.waste(a, b)) / F64(relieved) } else { none }
+      expect relieved <= 6
+      if relieved > 0 { i128(model.waste(a, b)) * i128(60 / relieved) } else { none }
     }) else break
 
     model.merge(later, earlier)
   }
 
-  expect fitted(app) == model.bundle_of()
+  expect merges_made(start, :meet_limit) == model.merges
+  expect bundle_of == model.bundle_of()
+}
+
+test "meeting the limit agrees with a slow model" (seed: u32) {
+  app = random_app(seed, each(Shape.all))
+  expect_fitted(one_bundle_each(app), fitted(app))
   expect Plan.new(app, fitted(app)).downloads.all(fetched => fetched.size <= app.request_limit)
+}
+
+test "the carried plan meets the limit as the slow model does" (seed: u32) {
+  app = random_app(seed, each(Shape.all))
+  last = random_last(seed, app)
+  fresh = Comparison.run(app)
+  joined = fresh.groups.merged(join_by_home(fresh.groups, last))
+  expect_fitted(joined, fresh.carried_from(last).new_way.plan.bundle_of)
 }
 
 test "saving requests agrees with a slow model" (seed: u32) {
   app = random_app(seed, each(Shape.all))
   for spare_bytes in [-1, 0, 30, 1000, 1_000_000, 1 << 56, Int.max_value()] {
-    var model = Model.new(app), left = spare_bytes
+    var model = Model.new(app, one_bundle_each(app)), left = spare_bytes
     loop {
       (later, earlier) = model.cheapest((a, b) => {
         saved = model.visitors(a) + model.visitors(b) - model.visitors(a + b)
@@ -183,13 +216,15 @@ test "saving requests agrees with a slow model" (seed: u32) {
         real_saved = model.real_visitors(a) + model.real_visitors(b) - model.real_visitors(a + b)
         real_waste = model.real_waste(a, b)
         qualifies = price < 0 and real_waste <= left and real_waste <= real_saved * app.request_cost
-        if qualifies { F64(price) } else { none }
+        if qualifies { i128(price) } else { none }
       }) else break
 
       left -= model.real_waste(model.bundles[later], model.bundles[earlier])
       model.merge(later, earlier)
     }
 
+    goal = Goal.save_requests(app.request_cost, spare_bytes)
+    expect merges_made(one_bundle_each(app), goal) == model.merges
     expect thrifty(app, spare_bytes) == model.bundle_of()
   }
 }

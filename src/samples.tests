@@ -1,5 +1,5 @@
 // Applications for the other tests.
-import random
+import random { Rng }
 import ./app { App, Description, Module, ScreenDescription, VisitDescription }
 import ./last { LastBundle, LastManifest, LastRelease }
 
@@ -65,6 +65,10 @@ pub type Shape =
   | wide
   // The sizes, counts and cost are scaled up, to nearly the largest totals that are allowed.
   | heavy
+  // The sizes are huge, and only a few bytes apart, so many prices nearly tie.
+  | close
+  // The sizes are a few bytes, and the cost is huge, so many prices of saving requests nearly tie.
+  | dear
 
 // An application with up to 12 modules and 6 screens, of which the last two are an
 // administrator's. Sizes and counts come from short lists, so that there are zeros and ties.
@@ -97,7 +101,11 @@ pub fn random_description(seed: u32, shape: Shape) -> Description {
   lowest_limit = if screen_count > 4 { 2 } else { 1 }
   limit = lowest_limit + rng.below(4)
   description = describe(modules, screens, visits, limit, [0, 5, 100, 5000][rng.below(4)])
-  if shape is :heavy { scaled_up(description, 3.pow(rng.below(20))) } else { description }
+  match shape {
+    :small | :wide => description
+    :heavy => scaled_up(description, 3.pow(rng.below(20)))
+    :close | :dear => with_near_ties(description, shape, edit rng)
+  }
 }
 
 pub fn random_app(seed: u32, shape: Shape) -> App { App.new(random_description(seed, shape)) }
@@ -154,4 +162,15 @@ fn scaled_up(take small: Description, count_factor: Int) -> Description {
   for edit each in heavy.modules { each.bytes *= factor }
   heavy.request_cost *= factor
   heavy
+}
+
+// Shares out the largest totals that are allowed, between each module's size and its request.
+fn with_near_ties(take small: Description, shape: Shape, edit rng: Rng) -> Description {
+  var site = small
+  for edit visit in site.visits { visit.count = 1 }
+  share = Int.max_value() / (site.visits.size + site.screens.size) / max(site.modules.size, 1) - 4
+  base = if shape is :close { share / 2 } else { 0 }
+  for edit each in site.modules { each.bytes = base + rng.below(4) }
+  site.request_cost = share - base
+  site
 }
