@@ -32,6 +32,7 @@ A plan's *cost* is its replayed bytes, plus `request_cost` for each replayed req
 13. `--prefetch` changes nothing else in the manifest.
 14. The order in which the screens are listed changes nothing in a manifest but the order of its
     `screens`.
+15. Each merge is the best one that its step allows, to the byte.
 
 ## Other rules
 - The request limit is the most bundles that one screen may need, on an empty cache.
@@ -51,6 +52,8 @@ A plan's *cost* is its replayed bytes, plus `request_cost` for each replayed req
   - The real visitors' waste, with theirs from that step's earlier merges, fits in the bytes that
     meeting the limit saved over the old plan. If it lost bytes, not even a waste of 0 fits.
   - The real visitors' waste is no more than their own saved requests are worth.
+- In both steps, a tie goes to the pair whose later bundle comes first, and then to the one whose earlier
+  bundle does. The bundles that the step has made come after the others, in the order that it made them.
 - Assumed visitors count in full in meeting the limit, and in the order of the merges that save
   requests. So through the former they can still get the new plan rejected.
 - If the old plan wastes nothing in the replay, nor does the plan that ships, whatever a request costs.

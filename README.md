@@ -103,7 +103,8 @@ The new merging has two steps:
    it also has to be no more than their own saved requests are worth.
 
 In both steps, a screen that no visit opens is assumed to have one visitor, so that it isn't loaded
-with just any code. That visitor counts everywhere but in step 2's two conditions on real visitors.
+with just any code. That visitor counts everywhere but in step 2's two conditions on real visitors. Merges
+are compared exactly, however large the totals.
 
 This is greedy, so it may miss the best plan. Its time grows with about the square of the number of
 groups, and also with the screens and the different visits. On generated applications, 10,000 modules
@@ -172,9 +173,10 @@ It's proved that no manifest skips these checks. If one fails, the command exits
 - That an accepted description always gets a manifest, with no overflow and no failed check. The
   proofs say nothing about a run that panics.
 - Which merges are chosen, by the Rust module and by the new merging. Each is compared with a slow
-  model, also with totals near the largest. The "old plan" of the proofs is whatever the Rust module
-  makes of the real sizes and limit, so a poor answer from it would make the new plan easier to
-  accept.
+  model, also with totals near the largest. The new merging's model checks that each merge is the best
+  to the byte, in both steps and in the carried plan. The "old plan" of the proofs is whatever the Rust
+  module makes of the real sizes and limit, with the screens in the order of their names, so a poor
+  answer from it would make the new plan easier to accept.
 - Which groups the carried plan joins, against a slow model, and that it makes no merge to save
   requests.
 - That the order in which the screens are listed changes nothing else in the manifest.

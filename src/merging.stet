@@ -1,6 +1,7 @@
 // Chooses which bundles to merge. It's greedy: each step makes the merge with the lowest price.
 // It only proposes labels, which Plan.merged turns into a plan that keeps the rules.
 import bitset { BitSet }
+import ./app { Positive }
 import ./crowd { Crowd, Visitors }
 import ./plan { Plan }
 
@@ -34,11 +35,21 @@ type Part {
   merged_into: Size? = none,
 }
 
+// The fraction `bytes / per`. It's never divided out, since rounding would make close prices tie.
+// Different fractions can be the same price, so compare them by `order` and not by `==`.
+data Price { bytes: Int, per: Positive }
+
+// Is below 0 if this price is the lower one, and 0 if they're the same.
+fn Price.order(self, other: Price) -> i128 {
+  i128(@bytes) * i128(other.per) - i128(other.bytes) * i128(@per)
+}
+
 // A merge of a part with an earlier part.
-data Offer { price: F64, part: Size, partner: Size }
+data Offer { price: Price, part: Size, partner: Size }
 
 fn is_cheaper(a: Offer, b: Offer) -> Bool {
-  a.price < b.price or (a.price == b.price and (a.part, a.partner) < (b.part, b.partner))
+  order = a.price.order(b.price)
+  order < 0 or (order == 0 and (a.part, a.partner) < (b.part, b.partner))
 }
 
 fn is_dearer(a: Offer, b: Offer) -> Bool { is_cheaper(b, a) }
@@ -101,7 +112,7 @@ fn Merger.run(edit self) {
     if @parts[offer.part].merged_into is not none { continue }
     var part = offer.part
     match @price_now(offer) {
-      some(price) if price == offer.price => part = @merge(offer.part, offer.partner)
+      some(price) if price.order(offer.price) == 0 => part = @merge(offer.part, offer.partner)
       some(_) => @shortlists[part].offers.clear()  // It may still be the cheapest, so search again.
       none => @shortlists[part].lost += 1
     }
@@ -110,7 +121,7 @@ fn Merger.run(edit self) {
   }
 }
 
-fn Merger.price_now(self, offer: Offer) -> F64? {
+fn Merger.price_now(self, offer: Offer) -> Price? {
   partner = @parts[offer.partner]
   if partner.merged_into is none { @price(@parts[offer.part], partner) } else { none }
 }
@@ -143,13 +154,14 @@ fn Merger.cheapest_offers(self, part: Size, count: Size) -> List<Offer> {
 }
 
 // Returns none for a merge that isn't allowed or doesn't help.
-fn Merger.price(self, a: Part, b: Part) -> F64? {
+fn Merger.price(self, a: Part, b: Part) -> Price? {
   if a.is_public != b.is_public { return none }
   match @goal {
     :meet_limit => {
       relieved = count_in_all(a.screens, b.screens, @over_limit)
       if relieved == 0 { return none }
-      F64(wasted_bytes(a, b, @crowd.count_shared(a.visitors, b.visitors))) / F64(relieved)
+      waste = wasted_bytes(a, b, @crowd.count_shared(a.visitors, b.visitors))
+      Price { bytes: waste, per: relieved }
     }
     :save_requests(request_cost, spare_bytes) => {
       // Counting shared visitors is slow, so skip a merge that wouldn't fit even at its best.
@@ -162,7 +174,8 @@ fn Merger.price(self, a: Part, b: Part) -> F64? {
 
       real_saved = saved_requests - @crowd.count_assumed(a.visitors, b.visitors)
       waste = real_waste(a, b, real_saved)
-      if waste <= bytes_left and waste <= real_saved * request_cost { F64(price) } else { none }
+      if waste > bytes_left or waste > real_saved * request_cost { return none }
+      Price { bytes: price, per: 1 }
     }
   }
 }

@@ -32,6 +32,14 @@ test "a free merge of public code with an administrator's isn't made" {
   expect fitted(app) == [0, 0, 1]
 }
 
+test "prices that are closer than a byte are told apart, and equal fractions tie" {
+  most = Int.max_value()
+  expect Price { bytes: most, per: 3 }.order(Price { bytes: most / 3, per: 1 }) > 0
+  expect Price { bytes: most, per: most - 1 }.order(Price { bytes: most - 1, per: most - 2 }) < 0
+  expect Price { bytes: -most, per: 1 }.order(Price { bytes: 1 - most, per: 1 }) < 0
+  expect Price { bytes: most - 1, per: 6 }.order(Price { bytes: most / 3, per: 2 }) == 0
+}
+
 fn thrifty(app: App, spare_bytes: Int) -> List<Size> {
   plan = one_bundle_each(app)
   plan.merged(save_requests(plan, spare_bytes)).bundle_of
@@ -244,15 +252,17 @@ test "saving requests keeps to the spare bytes in the replay, and never raises i
 // Keeps no offers, and prices every pair afresh at each step.
 fn Merger.run_slowly(edit self) {
   loop {
-    var priced = List<(F64, Size, Size)>()
-    for at, later in @unmerged {
-      for earlier in @unmerged[..at] {
-        priced.push((@price(@parts[later], @parts[earlier]) else continue, later, earlier))
+    var best: Offer? = none
+    for at, part in @unmerged {
+      for partner in @unmerged[..at] {
+        price = @price(@parts[part], @parts[partner]) else continue
+        if best is some(earlier) and price.order(earlier.price) >= 0 { continue }
+        best = Offer { price, part, partner }
       }
     }
 
-    (_, later, earlier) = priced.min_by(entry => entry.0) else return
-    _ = @merge(later, earlier)
+    cheapest = best else return
+    _ = @merge(cheapest.part, cheapest.partner)
   }
 }
 
