@@ -1,14 +1,11 @@
 # Notes
 
 ## Open questions
-- The prefetch ticket lists all the bundles of a likely next screen. If an administrator's screen is
-  likely next after a public one, such as a sign-in page, that would have every visitor download
-  administrator-only code, against rule 3. Rule 3 is kept: a public screen prefetches only that screen's
-  public bundles. Is that what the owner wants?
+None.
 
 ## Rules that must always hold
 A plan's *cost* is its replayed bytes, plus `request_cost` for each replayed request. Rules 4, 5,
-7 and 8 are about what a screen fetches in order to load, and leave out what it prefetches afterward.
+7, 8 and 16 are about what a screen fetches in order to load, and leave out what it prefetches afterward.
 
 1. Every screen receives all the modules that it needs.
 2. Each module lives in exactly one bundle.
@@ -33,6 +30,7 @@ A plan's *cost* is its replayed bytes, plus `request_cost` for each replayed req
 14. The order in which the screens are listed changes nothing in a manifest but the order of its
     `screens`.
 15. Each merge is the best one that its step allows, to the byte.
+16. A screen is warned of exactly when it fetches more than twice its bytes under the old plan.
 
 ## Other rules
 - The request limit is the most bundles that one screen may need, on an empty cache.
@@ -42,6 +40,9 @@ A plan's *cost* is its replayed bytes, plus `request_cost` for each replayed req
   Equal bytes or an equal cost are no reason to reject it, and a lower cost never excuses more bytes.
 - A rejection prints the old plan, and the command succeeds. A line on standard error gives the extra
   bytes if there are any, and otherwise the bytes saved, even 0, and the extra requests.
+- A warning names its screen as other messages do, so a name that isn't one plain word is quoted and
+  escaped. A screen that fetches nothing under the old plan is warned of for even 1 byte.
+- Only the last of a repeated option counts, even if an earlier one is wrong.
 - The old module keeps administrator-only code apart.
 - The old plan is whatever the Rust module answers, if it keeps the rules above. Its merging isn't
   repeated on a run to check it.
@@ -92,8 +93,8 @@ With `--last`:
 - A `returning_percent` outside 0 to 100 is refused, even without the option.
 
 With `--prefetch PERCENT`:
-- PERCENT is a whole number from 1 to 100. Any other value exits with 2, and the message names the
-  option.
+- PERCENT is a whole number from 1 to 100, and `+5` and `050` are whole numbers. Any other value exits
+  with 2, and the message names the option.
 - A screen's *visitors* are those whose visit opens it at all. Another screen is *likely next* if at
   least PERCENT in 100 of them open it directly afterward, compared exactly. A visit counts its `count`
   once in each total, however often it repeats the screen or the step. A screen that no visit opens has

@@ -599,6 +599,22 @@ test "a percent that isn't a whole number from 1 to 100 is refused" with scenari
   })
 }
 
+test "a percent may have a plus or zeros in front, and the last of a repeated option counts"
+    with scenarios {
+  with_tool(() => {
+    low = run_command("--prefetch 5 shop.json")
+    high = run_command("--prefetch 50 shop.json")
+    expect low.exit_code == 0 and high.exit_code == 0 and low != high
+    expect run_command("--prefetch +5 shop.json") == low
+    expect run_command("--prefetch 050 shop.json") == high
+    expect run_command("--prefetch {each("5", "half")} --prefetch 50 shop.json") == high
+
+    write_file("last.json", low.stdout)
+    expect run_command("--last x --last last.json shop.json")
+      == run_command("--last last.json shop.json")
+  })
+}
+
 const four_modules = "a:29000 b:30000 c:20000 d:31000"
 
 test "listing the screens in another order keeps every id" with scenarios {
