@@ -46,6 +46,19 @@ caught.
 
 In a replay, a visitor starts with an empty cache, and fetches each bundle at most once.
 
+## Warnings of heavy screens
+Only the plans' totals are compared, so one screen can get far heavier, above all if few visits open it.
+Each screen whose `fetched_bytes` is **more than twice** what it would fetch under the old plan, from an
+empty cache, gets a line on standard error, in the order given:
+
+    regroup: screen signup fetches 5,001,000 bytes, where the old plan gives it 1,000
+
+That goes for every screen, visited or not, public or not. Exactly twice gets no line, and prefetching
+doesn't count. The manifest is printed as usual, and the exit code is still 0.
+
+**When you add a screen, list the visits that you expect for it.** Until you do, its bytes count for
+little or nothing in the choice of plan.
+
 ## From one release to the next
     tmp/main --last tmp/manifest.json demo/shop.json > tmp/next.json
 

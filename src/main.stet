@@ -6,6 +6,7 @@ import io
 import json
 import ./app { App, Description }
 import ./comparison { Comparison }
+import ./heavy { Weight, heavy_screens }
 import ./last { LastManifest, LastProblem, LastRelease }
 import ./manifest { Manifest }
 import ./plan { BadProposal }
@@ -150,7 +151,11 @@ fn publish(manifest: Manifest, comparison: Comparison) {
     reason = rejection_reason(comparison.old_way.replay, comparison.new_way.replay)
     io.print_error("regroup: kept the old plan, since the new one {reason}")
   }
+
+  for weight in heavy_screens(manifest, comparison.old_way.plan) { warn(weight) }
 }
+
+fn warn(weight: Weight) { Log.line("regroup: {weight}") }
 
 fn main() -> u8 {
   // A build goes by the exit code, and saves whatever was printed. So once the options are read, 0

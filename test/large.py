@@ -175,11 +175,31 @@ def check_prefetch(app, manifest, plain, percent):
     assert manifest == {**plain, "screens": screens}
 
 
+def check_warnings(app):
+    def run(visits):
+        done = subprocess.run([os.environ["PROGRAM"]], input=json.dumps({**app, "visits": visits}),
+                              capture_output=True, text=True, check=True)
+        return json.loads(done.stdout)["screens"], done.stderr.splitlines()
+
+    # The old plan ignores the visits, so one visitor for each screen replays what it gives them.
+    alone, _ = run([{"screens": [screen["name"]]} for screen in app["screens"]])
+    old_bytes = [entry["replayed_bytes"]["old_plan"] for entry in alone]
+
+    # With only a few popular screens, the others are loaded with code that they don't need.
+    screens, lines = run([{**visit, "count": 10**6} for visit in app["visits"][:20]])
+    assert lines and lines == [
+        f"regroup: screen {entry['name']} fetches {entry['fetched_bytes']:,} bytes, "
+        f"where the old plan gives it {old:,}"
+        for entry, old in zip(screens, old_bytes) if entry["fetched_bytes"] > 2 * old
+    ], lines
+
+
 app = large_app(10_000, 300, 10_000)
 first = plan(app)
 old, new = first["replay"]["old_plan"], first["replay"]["new_plan"]
 assert new["bytes"] < old["bytes"] / 2, "the new plan should at least halve the bytes"
 check_prefetch(app, plan(app, percent=1), first, 1)
+check_warnings(app)
 
 changed = small_release(app)
 second = plan(changed, first)
