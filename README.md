@@ -142,6 +142,8 @@ whatever a last manifest says. [src/rules.stet](src/rules.stet) states the main 
   may still fetch far more,** above all if few visits open it, or none. The totals start from an empty
   cache, and leave out prefetching.
 - Modules that exactly the same screens need share a bundle, under either plan.
+- A screen is warned of exactly when it fetches more than twice its bytes under the old plan, once and in
+  the order given. The warning's text is only tested.
 
 With `--last`, these are proved too. [src/release_rules.stet](src/release_rules.stet) states the main
 ones.

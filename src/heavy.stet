@@ -16,8 +16,30 @@ pub Weight is Shown {
   }
 }
 
-// Returns the screens that fetch more than twice their bytes under the old plan, in order.
+// Rule 16. The list has just the screens that fetch more than twice their bytes under the old plan,
+// each once and in the manifest's order, with the right figures.
+pub spec fn lists_heavy_screens(listed: [Weight], manifest: Manifest, old_plan: Plan) -> Bool {
+  positions = range_list(0, manifest.screens.size).filter(at => is_heavy(manifest, old_plan, at))
+  listed.size == positions.size and every i, at in positions {
+    listed[i].screen == manifest.screens[at].name
+      and listed[i].fetched_bytes == manifest.screens[at].fetched_bytes
+      and listed[i].old_bytes == bytes_to_load(old_plan, at)
+  }
+}
+
+spec fn is_heavy(manifest: Manifest, old_plan: Plan, at: Int) -> Bool {
+  0 <= at < manifest.screens.size
+    and manifest.screens[at].fetched_bytes > 2 * bytes_to_load(old_plan, at)
+}
+
+spec fn bytes_to_load(plan: Plan, at: Int) -> Int {
+  fetched = plan.downloads.get(at) else return 0
+  fetched.sum(number => plan.bundles[number].bytes)
+}
+
 pub fn heavy_screens(manifest: Manifest, old_plan: Plan) -> List<Weight> {
+  claim lists_heavy_screens(result, manifest, old_plan)
+
   var heavy = List<Weight>()
   for at, entry in manifest.screens {
     old_bytes = old_plan.downloads[at].sum(number => old_plan.bundles[number].bytes)

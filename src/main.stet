@@ -6,7 +6,7 @@ import io
 import json
 import ./app { App, Description }
 import ./comparison { Comparison }
-import ./heavy { Weight, heavy_screens }
+import ./heavy { Weight, heavy_screens, lists_heavy_screens }
 import ./last { LastManifest, LastProblem, LastRelease }
 import ./manifest { Manifest }
 import ./plan { BadProposal }
@@ -105,6 +105,11 @@ fn run(options: Options) {
     }
   }
 
+  // The only warnings are for that manifest's heavy screens, and none is left out.
+  claim if succeeds {
+    any publish(manifest, compared) returned _ { has_warned(manifest, compared) }
+  }
+
   claim publish.calls.size <= 1
 
   app = read_app(options.file)
@@ -142,6 +147,7 @@ fn run(options: Options) {
 
 fn publish(manifest: Manifest, comparison: Comparison) {
   claim if succeeds { io.printed() == as_json(manifest).bytes }
+  claim if succeeds { has_warned(manifest, comparison) }
 
   io.write_stdout(as_json(manifest)) catch e {
     fail Failure { exit_code: 3, message: "the manifest is incomplete: {e}" }
@@ -152,10 +158,27 @@ fn publish(manifest: Manifest, comparison: Comparison) {
     io.print_error("regroup: kept the old plan, since the new one {reason}")
   }
 
-  for weight in heavy_screens(manifest, comparison.old_way.plan) { warn(weight) }
+  warn_of(heavy_screens(manifest, comparison.old_way.plan))
 }
 
-fn warn(weight: Weight) { Log.line("regroup: {weight}") }
+spec fn has_warned(manifest: Manifest, comparison: Comparison) -> Bool {
+  any warn_of(heavy) returned _ {
+    lists_heavy_screens(heavy, manifest, comparison.old_way.plan) and has_logged_just(heavy)
+  }
+}
+
+spec fn has_logged_just(heavy: [Weight]) -> Bool {
+  Log.line.calls.size == heavy.size
+    and every at, weight in heavy { Log.line.calls[at].args.s == warning_line(weight) }
+}
+
+fn warn_of(heavy: [Weight]) {
+  claim has_logged_just(heavy)
+
+  for weight in heavy { Log.line(warning_line(weight)) }
+}
+
+fn warning_line(weight: Weight) -> LogLine { "regroup: {weight}" }
 
 fn main() -> u8 {
   // A build goes by the exit code, and saves whatever was printed. So once the options are read, 0
