@@ -9,11 +9,21 @@ the modules' sizes and the typical visits. It replays the visits against both pl
 manifest of the new plan, or of the old one if the new one fetches more bytes or costs more. A plan's
 cost is its replayed bytes, plus `request_cost` for each replayed request.
 
-## Running it
-Building needs cargo 1.85 or later. Keep the folder main.foreign beside the program.
+## Installing it
+Building needs cargo 1.85 or later. The program needs the folder of its Rust module beside it, and
+**that folder has to be named after the program:** regroup.foreign for `regroup`. These steps install
+or upgrade both, in ~/.local/bin, which has to be on your PATH. Run them from the project's top.
 
     stet build
-    tmp/main demo/shop.json > tmp/manifest.json
+    mkdir -p ~/.local/bin
+    rm -rf ~/.local/bin/regroup.foreign
+    cp -R tmp/main.foreign ~/.local/bin/regroup.foreign
+    cp tmp/main ~/.local/bin/regroup
+
+To try it without installing it, run `stet build`, and write `tmp/main` for `regroup` below.
+
+## Running it
+    regroup demo/shop.json > tmp/manifest.json
 
 With no file, or `-`, it reads standard input. In the demo, the visits fetch 138,610,000 bytes in
 1,505 requests, where the old plan took 159,115,000 in 2,500.
@@ -60,7 +70,7 @@ doesn't count. The manifest is printed as usual, and the exit code is still 0.
 little or nothing in the choice of plan.
 
 ## From one release to the next
-    tmp/main --last tmp/manifest.json demo/shop.json > tmp/next.json
+    regroup --last tmp/manifest.json demo/shop.json > tmp/next.json
 
 With `--last`, returning visitors keep what they can of the last release. Only that manifest's
 `bundles` and any `next_id` are read. A bundle is *unchanged* if the last release had one with the same
@@ -85,7 +95,7 @@ bundles, plus (100 - `returning_percent`) times its usual cost. The carried plan
 manifest's new plan, if its release cost is no higher than the fresh plan's and it wouldn't be rejected.
 
 ## Prefetching the next screens
-    tmp/main --prefetch 30 demo/shop.json > tmp/manifest.json
+    regroup --prefetch 30 demo/shop.json > tmp/manifest.json
 
 With `--prefetch PERCENT`, a whole number from 1 to 100, each screen's entry ends with `prefetch`: the
 ids of the bundles to download while idle, once the screen has loaded.
@@ -203,5 +213,6 @@ It's proved that no manifest skips these checks. If one fails, the command exits
 - That saving requests never raises the real visitors' cost, and never causes a rejection.
 - That a run with `--prefetch` chooses the same plan and ids as a run without it.
 - How long merging takes.
+- That the steps to install it work.
 - The JSON's field names and defaults, the options, the messages and which code a failure exits with.
 - That the same description gives the same manifest, and the order of its bundles.
