@@ -129,12 +129,31 @@ In both steps, a screen that no visit opens is assumed to have one visitor, so t
 with just any code. That visitor counts everywhere but in step 2's two conditions on real visitors. Merges
 are compared exactly, however large the totals.
 
-This is greedy, so it may miss the best plan. Its time grows with about the square of the number of
-groups, and also with the screens and the different visits. On generated applications, 10,000 modules
-with 300 screens and 10,000 visits took about 3 seconds, and three times as many of each took about a
-minute. With many empty modules and a generous limit, 10,000 took up to half a minute. `--last`
-added little after a small release, and about doubled the time when the last bundles were no help.
-`--prefetch` added little.
+This is greedy, so it may miss the best plan.
+
+## How long it takes
+**At the same sizes, a run can take seconds or minutes.** These times were measured on generated
+applications with 10,000 modules, 300 screens and a limit of 25. They vary from run to run by a quarter
+or so, and more between machines. [slow/timings.py](slow/timings.py) repeats the last three.
+
+| Each module is on | Groups | Visits | Time |
+|-|-|-|-|
+| mostly a few neighboring screens | 6,663 | 10,000, of 1 to 7 neighboring screens, mostly with small counts | 3 s |
+| mostly a few random screens | 6,499 | 10,000, of 1 to 8 random screens, with counts of 1 to 1,000 | 13 s |
+| 1 to 300 random screens | 9,968 | the same | 80 to 100 s |
+| 1 to 300 random screens | 9,968 | 1,000 of that kind | 15 s |
+
+The time goes into pricing pairs of groups, by counting the visitors who fetch both. So these multiply:
+- **Many groups.** The pairs grow with their square.
+- **Modules that are on many screens.** Step 1 prices each pair that shares a screen that's over the
+  limit, which is then nearly every pair. It prices them again as merges are made.
+- **Many different visits, with large counts.** Each price goes through all of them. Visits that open the
+  same screens count as one, and one takes longer for each 1 in its count in binary. With every count
+  set to 1, the slowest shape above took 14 seconds.
+
+The first shape took about a minute with three times the modules, screens and visits. With many empty
+modules and a generous limit, 10,000 modules took up to half a minute. `--last` added little after a
+small release, and about doubled the time when the last bundles were no help. `--prefetch` added little.
 
 ## What's proved
 Whenever the command exits with 0, other than for `--help`, its standard output is just one JSON
