@@ -5,7 +5,8 @@ None.
 
 ## Rules that must always hold
 A plan's *cost* is its replayed bytes, plus `request_cost` for each replayed request. Rules 4, 5,
-7, 8 and 16 are about what a screen fetches in order to load, and leave out what it prefetches afterward.
+7, 8 and 16 are about what a screen fetches in order to load, and leave out what it prefetches
+afterward.
 
 1. Every screen receives all the modules that it needs.
 2. Each module lives in exactly one bundle.
@@ -53,8 +54,8 @@ A plan's *cost* is its replayed bytes, plus `request_cost` for each replayed req
   - The real visitors' waste, with theirs from that step's earlier merges, fits in the bytes that
     meeting the limit saved over the old plan. If it lost bytes, not even a waste of 0 fits.
   - The real visitors' waste is no more than their own saved requests are worth.
-- In both steps, a tie goes to the pair whose later bundle comes first, and then to the one whose earlier
-  bundle does. The bundles that the step has made come after the others, in the order that it made them.
+- In both steps, a tie goes to the pair whose later bundle comes first, and then to the one whose
+  earlier bundle does. The step's own bundles come after the others, in the order that it made them.
 - Assumed visitors count in full in meeting the limit, and in the order of the merges that save
   requests. So through the former they can still get the new plan rejected.
 - If the old plan wastes nothing in the replay, nor does the plan that ships, whatever a request costs.

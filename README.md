@@ -126,8 +126,8 @@ The new merging has two steps:
    it also has to be no more than their own saved requests are worth.
 
 In both steps, a screen that no visit opens is assumed to have one visitor, so that it isn't loaded
-with just any code. That visitor counts everywhere but in step 2's two conditions on real visitors. Merges
-are compared exactly, however large the totals.
+with just any code. That visitor counts everywhere but in step 2's two conditions on real visitors.
+Merges are compared exactly, however large the totals.
 
 This is greedy, so it may miss the best plan.
 
@@ -147,11 +147,11 @@ The time goes into pricing pairs of groups, by counting the visitors who fetch b
 - **Many groups.** The pairs grow with their square.
 - **Modules that are on many screens.** Step 1 prices each pair that shares a screen that's over the
   limit, which is then nearly every pair. It prices them again as merges are made.
-- **Many different visits, with large counts.** Each price goes through all of them. Visits that open the
-  same screens count as one, and one takes longer for each 1 in its count in binary. With every count
+- **Many different visits, with large counts.** Each price goes through all of them. Visits that open
+  the same screens count as one, and one takes longer for each 1 in its count in binary. With every count
   set to 1, the slowest shape above took 14 seconds.
 
-The first shape took about a minute with three times the modules, screens and visits. With many empty
+The first shape took about 75 seconds with three times the modules, screens and visits. With many empty
 modules and a generous limit, 10,000 modules took up to half a minute. `--last` added little after a
 small release, and about doubled the time when the last bundles were no help. `--prefetch` added little.
 
@@ -171,8 +171,8 @@ whatever a last manifest says. [src/rules.stet](src/rules.stet) states the main 
   may still fetch far more,** above all if few visits open it, or none. The totals start from an empty
   cache, and leave out prefetching.
 - Modules that exactly the same screens need share a bundle, under either plan.
-- A screen is warned of exactly when it fetches more than twice its bytes under the old plan, once and in
-  the order given. The warning's text is only tested.
+- A screen is warned of exactly when it fetches more than twice its bytes under the old plan, once and
+  in the order given. The warning's text is only tested.
 
 With `--last`, these are proved too. [src/release_rules.stet](src/release_rules.stet) states the main
 ones.
