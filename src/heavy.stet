@@ -16,7 +16,7 @@ pub Weight is Shown {
   }
 }
 
-// Rule 16. The list has just the screens that fetch more than twice their bytes under the old plan,
+// Rule 14. The list has just the screens that fetch more than twice their bytes under the old plan,
 // each once and in the manifest's order, with the right figures.
 pub spec fn lists_heavy_screens(listed: [Weight], manifest: Manifest, old_plan: Plan) -> Bool {
   positions = range_list(0, manifest.screens.size).filter(at => is_heavy(manifest, old_plan, at))

@@ -121,7 +121,7 @@ pub spec fn Manifest.has_no_prefetch(self) -> Bool {
   every entry in @screens { entry.prefetch is none }
 }
 
-// Rule 13. The two manifests differ in nothing but their screens' lists to prefetch.
+// Rule 11. The two manifests differ in nothing but their screens' lists to prefetch.
 spec fn same_but_for_prefetch(this: Manifest, that: Manifest) -> Bool {
   Manifest { ..this, screens: that.screens } == that
     and this.screens.size == that.screens.size

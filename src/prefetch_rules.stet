@@ -44,7 +44,7 @@ spec fn prefetches(manifest: Manifest, at: Int, number: Int) -> Bool {
     and any id in ids { id == manifest.bundles[number].id }
 }
 
-// Rule 12. A screen prefetches exactly the bundles of its likely next screens that it lacks and may
+// Rule 11. A screen prefetches exactly the bundles of its likely next screens that it lacks and may
 // have.
 spec fn prefetches_likely_bundles(
   manifest: Manifest,
