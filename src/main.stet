@@ -6,7 +6,6 @@ import io
 import json
 import ./app { App, Description }
 import ./comparison { Comparison }
-import ./heavy { Weight, heavy_screens, lists_heavy_screens }
 import ./last { LastManifest, LastProblem, LastRelease }
 import ./manifest { Manifest }
 import ./plan { BadProposal }
@@ -14,8 +13,8 @@ import ./prefetch { Threshold }
 import ./prefetch_rules { prefetch_is_right, prefetches_rightly }
 import ./release { Release }
 import ./release_rules { follows, release_follows }
-import ./replay { Replay }
 import ./rules { keeps_rules, rules_are_kept }
+import ./warnings { has_warned, warn_about }
 
 // Regroups a web application's modules into shared downloads, and prints a manifest as JSON.
 data Options {
@@ -65,15 +64,6 @@ fn as_json(manifest: Manifest) -> Text {
   "{json.pretty(json.encode(manifest))}\n"
 }
 
-fn rejection_reason(old_replay: Replay, new_replay: Replay) -> Text {
-  extra_bytes = new_replay.bytes - old_replay.bytes
-  bytes = extra_bytes.abs().with_noun("byte")
-  if extra_bytes > 0 { return "fetches {bytes} more" }
-
-  requests = (new_replay.requests - old_replay.requests).with_noun("request")
-  "saves {bytes} but takes {requests} more"
-}
-
 fn run(options: Options) {
   // All that's printed is one manifest, which is for the description that was read and keeps the
   // rules, whatever the last manifest says.
@@ -105,7 +95,7 @@ fn run(options: Options) {
     }
   }
 
-  // The only warnings are for that manifest's heavy screens, and none is left out.
+  // The only warnings are for that manifest's rejection and heavy screens, and none is left out.
   claim if succeeds {
     any publish(manifest, compared) returned _ { has_warned(manifest, compared) }
   }
@@ -153,32 +143,8 @@ fn publish(manifest: Manifest, comparison: Comparison) {
     fail Failure { exit_code: 3, message: "the manifest is incomplete: {e}" }
   }
 
-  if comparison.rejects_new_plan() {
-    reason = rejection_reason(comparison.old_way.replay, comparison.new_way.replay)
-    io.print_error("regroup: kept the old plan, since the new one {reason}")
-  }
-
-  warn_of(heavy_screens(manifest, comparison.old_way.plan))
+  warn_about(manifest, comparison)
 }
-
-spec fn has_warned(manifest: Manifest, comparison: Comparison) -> Bool {
-  any warn_of(heavy) returned _ {
-    lists_heavy_screens(heavy, manifest, comparison.old_way.plan) and has_logged_just(heavy)
-  }
-}
-
-spec fn has_logged_just(heavy: [Weight]) -> Bool {
-  Log.line.calls.size == heavy.size
-    and every at, weight in heavy { Log.line.calls[at].args.s == warning_line(weight) }
-}
-
-fn warn_of(heavy: [Weight]) {
-  claim has_logged_just(heavy)
-
-  for weight in heavy { Log.line(warning_line(weight)) }
-}
-
-fn warning_line(weight: Weight) -> LogLine { "regroup: {weight}" }
 
 fn main() -> u8 {
   // A build goes by the exit code, and saves whatever was printed. So once the options are read, 0

@@ -211,14 +211,6 @@ test "a lower cost doesn't excuse more bytes" with scenarios {
   })
 }
 
-test "a rejection's reason has commas and singular nouns, and more bytes come first" {
-  old_replay = Replay { bytes: 5, requests: 5, bytes_by_screen: [] }
-  expect rejection_reason(old_replay, Replay { ..old_replay, bytes: 4, requests: 1205 })
-    == "saves 1 byte but takes 1,200 requests more"
-  expect rejection_reason(old_replay, Replay { ..old_replay, bytes: 6, requests: 1205 })
-    == "fetches 1 byte more"
-}
-
 test "an empty application has an empty manifest" with scenarios {
   with_tool(() => {
     run = run_command("", input: `{"request_limit":1,"modules":[],"screens":[],"visits":[]}`)
