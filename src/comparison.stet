@@ -64,17 +64,18 @@ pub fn Comparison.run(app: App) -> Comparison {
 }
 
 // The same comparison, with the plan that's carried over from the last release as its new plan.
-pub fn Comparison.carried_from(self, last: LastRelease) -> Comparison {
-  claim if succeeds { identical(result.old_way, @old_way) }
+pub fn Comparison.carried_from(take self, last: LastRelease) -> Comparison {
+  claim if succeeds { identical(result.old_way, old @old_way) }
   claim if succeeds {
     any carried_plan(start, earlier) returned plan {
-      identical(start, @groups)
+      identical(start, old @groups)
         and identical(earlier, last)
         and identical(result.new_way.plan, plan)
     }
   }
 
-  Comparison { ..self, new_way: Candidate.new(carried_plan(@groups, last)) }
+  new_way = Candidate.new(carried_plan(@groups, last))
+  Comparison { ..self, new_way }
 }
 
 fn first_grouping(app: App) -> Plan {

@@ -6,17 +6,20 @@ import ./app { App, Description, Module }
 import ./comparison { Comparison }
 import ./last { LastRelease }
 import ./manifest { BundleEntry, Manifest }
-import ./release { Choice, Decision, Figures, Release }
+import ./outcome { Outcome }
+import ./prefetch { Threshold }
+import ./release { Choice, Decision, Figures }
 import ./samples { Shape, crowded_description, random_description, random_last }
 
-fn plan_afresh(description: Description) -> Manifest {
+fn manifest_for(description: Description, last: LastRelease?, prefetch: Threshold?) -> Manifest {
   app = App.new(description)
-  Manifest.new(Comparison.run(app))
+  Outcome.new(app, last, prefetch).manifest
 }
 
+fn plan_afresh(description: Description) -> Manifest { manifest_for(description, none, none) }
+
 fn plan_after(last: LastRelease, description: Description) -> Manifest {
-  app = App.new(description)
-  Manifest.of_release(Release.new(Comparison.run(app), last))
+  manifest_for(description, last, none)
 }
 
 fn read_back(manifest: Manifest) -> LastRelease { LastRelease.read(json.encode(manifest)) }
@@ -121,15 +124,7 @@ test "nor does it after no last release, or after a scattered one" (seed: u32) {
 
 // With the lists to prefetch, and with the screens' entries sorted by name.
 fn plan_in_any_order(last: LastRelease?, description: Description) -> Manifest {
-  app = App.new(description)
-  fresh = Comparison.run(app)
-  var manifest = if last is some(earlier) {
-    release = Release.new(fresh, earlier)
-    Manifest.of_release(release).with_prefetch(release.comparison, 30)
-  } else {
-    Manifest.new(fresh).with_prefetch(fresh, 30)
-  }
-
+  var manifest = manifest_for(description, last, prefetch: 30)
   expect manifest.screens.map(each => each.name) == description.screens.map(each => each.name)
   manifest.screens.sort_by(each => each.name[..])
   manifest

@@ -8,12 +8,12 @@ import ./app { App, Description }
 import ./comparison { Comparison }
 import ./last { LastManifest, LastProblem, LastRelease }
 import ./manifest { Manifest }
+import ./outcome { Outcome, is_chosen_against }
 import ./plan { BadProposal }
 import ./prefetch { Threshold }
-import ./prefetch_rules { prefetch_is_right, prefetches_rightly }
-import ./release { Release }
-import ./release_rules { follows, release_follows }
-import ./rules { keeps_rules, rules_are_kept }
+import ./prefetch_rules { prefetches_rightly }
+import ./release_rules { follows }
+import ./rules { keeps_rules }
 import ./warnings { has_warned, warn_about }
 
 // Regroups a web application's modules into shared downloads, and prints a manifest as JSON.
@@ -88,10 +88,7 @@ fn run(options: Options) {
   // With a last manifest, it's the release that was chosen against that one.
   claim if succeeds and options.last is not none {
     any read_last(_) returned earlier {
-      any Release.new(_, against) returned chosen {
-        identical(against, earlier)
-          and any publish(manifest, _) returned _ { manifest.is_of_release(chosen) }
-      }
+      any publish(manifest, _) returned _ { is_chosen_against(manifest, earlier) }
     }
   }
 
@@ -104,35 +101,14 @@ fn run(options: Options) {
 
   app = read_app(options.file)
   last = options.last.map(file => read_last(file))
-  fresh = Comparison.run(app) catch e { fail bundler_bug(e) }
-  if last is some(earlier) {
-    release = Release.new(fresh, earlier) catch e {
-      fail match e {
-        BadProposal(problem) => bundler_bug(problem)
-        LastProblem(problem) => last_failure(1, "{problem}")
-      }
+  outcome = Outcome.new(app, last, options.prefetch) catch e {
+    fail match e {
+      BadProposal(problem) => bundler_bug(problem)
+      LastProblem(problem) => last_failure(1, "{problem}")
     }
-
-    manifest = Manifest.of_release(release).with_prefetch(release.comparison, options.prefetch)
-    proof rules_are_kept(release.comparison, manifest)
-    proof prefetch_is_right(manifest, release.comparison.winner(), options.prefetch)
-    prove every carried: Comparison {
-      if release.is_between(carried, fresh, earlier) {
-        every description: Description {
-          if app.matches(description) { follows(manifest, earlier, description) }
-        }
-      }
-    } by {
-      release_follows(manifest, release, carried, fresh, earlier)
-    }
-
-    publish(manifest, release.comparison)
-  } else {
-    manifest = Manifest.new(fresh).with_prefetch(fresh, options.prefetch)
-    proof rules_are_kept(fresh, manifest)
-    proof prefetch_is_right(manifest, fresh.winner(), options.prefetch)
-    publish(manifest, fresh)
   }
+
+  publish(outcome.manifest, outcome.comparison)
 }
 
 fn publish(manifest: Manifest, comparison: Comparison) {

@@ -262,7 +262,7 @@ test "damaged input is refused or planned, and never hangs" (position: u16, new_
     App.read(input) catch _ { return none }
   }) else return
 
-  expect Manifest.new(Comparison.run(app)).screens.size == 5
+  expect Outcome.new(app, none, none).manifest.screens.size == 5
 }
 
 fn run_after(last: LastManifest, description: Description) -> CommandResult {

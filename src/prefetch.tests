@@ -1,10 +1,9 @@
 import json
 import random
 import ./app { Description, VisitDescription }
-import ./comparison { Comparison }
 import ./last { LastRelease }
 import ./manifest { Manifest }
-import ./release { Release }
+import ./outcome { Outcome }
 import ./samples { Shape, random_description, random_last, sketch }
 
 // Returns each screen's likely next screens, as in "a:bc b: c:a".
@@ -130,20 +129,17 @@ fn wandering_site(seed: u32, shape: Shape) -> Description {
 test "the whole manifest agrees with a slow model" (seed: u32, drawn: Threshold) {
   site = wandering_site(seed, each(Shape.all))
   app = App.new(site)
-  fresh = Comparison.run(app)
-  release = Release.new(fresh, random_last(seed, app))
-  for percent in [drawn, 1, 50, 100] {
-    expect Manifest.new(fresh).with_prefetch(fresh, percent)
-      == slow_with_prefetch(Manifest.new(fresh), site, percent)
-    expect Manifest.of_release(release).with_prefetch(release.comparison, percent)
-      == slow_with_prefetch(Manifest.of_release(release), site, percent)
+  for last in [none, some(random_last(seed, app))] {
+    plain = Outcome.new(app, last, none).manifest
+    for percent in [drawn, 1, 50, 100] {
+      expect Outcome.new(app, last, percent).manifest == slow_with_prefetch(plain, site, percent)
+    }
   }
 }
 
 test "a manifest with lists to prefetch serves as the last one, like any other" (seed: u32) {
   app = App.new(wandering_site(seed, :small))
-  fresh = Comparison.run(app)
-  plain = LastRelease.read(json.encode(Manifest.new(fresh)))
-  prefetching = LastRelease.read(json.encode(Manifest.new(fresh).with_prefetch(fresh, 1)))
+  plain = LastRelease.read(json.encode(Outcome.new(app, none, none).manifest))
+  prefetching = LastRelease.read(json.encode(Outcome.new(app, none, prefetch: 1).manifest))
   expect prefetching.bundles == plain.bundles and prefetching.next_id == plain.next_id
 }

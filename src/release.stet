@@ -58,12 +58,12 @@ pub spec fn Release.is_between(
     and @numbering.is_of(@comparison.winner(), last)
 }
 
-pub fn Release.new(fresh: Comparison, last: LastRelease) -> Release {
+pub fn Release.new(take fresh: Comparison, last: LastRelease) -> Release {
   claim if succeeds {
     any Comparison.carried_from(base, earlier) returned carried {
-      identical(base, fresh)
+      identical(base, old fresh)
         and identical(earlier, last)
-        and result.is_between(carried, fresh, last)
+        and result.is_between(carried, old fresh, last)
     }
   }
 

@@ -69,6 +69,24 @@ spec fn has_right_choice(manifest: Manifest, description: Description) -> Bool {
 pub proof fn release_follows(
   manifest: Manifest,
   release: Release,
+  fresh: Comparison,
+  last: LastRelease,
+) {
+  require manifest.is_of_release(release)
+  claim every carried: Comparison {
+    if release.is_between(carried, fresh, last) {
+      every description: Description {
+        if fresh.old_way.plan.app.matches(description) { follows(manifest, last, description) }
+      }
+    }
+  } by {
+    release_follows_for(manifest, release, carried, fresh, last)
+  }
+}
+
+proof fn release_follows_for(
+  manifest: Manifest,
+  release: Release,
   carried: Comparison,
   fresh: Comparison,
   last: LastRelease,
