@@ -1,4 +1,4 @@
-import ./samples { Shape, last_release, random_app, sketch }
+import ./samples { Shape, gallery, last_release, one_byte_worse, random_app, sketch }
 
 fn dashboard(limit: Int = 2) -> App {
   screens = "all:map,chart,table trip:map stats:chart,table sheet:table"
@@ -28,9 +28,8 @@ test "the new plan ships on a tie" {
   expect not comparison.rejects_new_plan()
 }
 
-// Merging spares the unvisited screen b 20 bytes, at the cost of 1 byte in the only visit.
 test "the new plan is rejected if it fetches one byte more" {
-  app = sketch("x:1 y:10 z:20", "all:x,y,z a:z b:y c:x,z", "1:a", limit: 2)
+  app = App.new(one_byte_worse())
   comparison = Comparison.run(app)
   expect comparison.new_way.replay.bytes == 21 and comparison.old_way.replay.bytes == 20
   expect comparison.rejects_new_plan() and comparison.shipped().bundle_of == [0, 0, 1]
@@ -86,11 +85,9 @@ test "saving requests never raises the cost, and never causes a rejection" (seed
   }
 }
 
-// The new plan saves 10,000 bytes, and takes 20 requests more.
 test "the new plan is rejected as soon as its cost is higher" {
   cost = each(0, 499, 500, 501, (Int.max_value() / 173 - 1100) / 3)
-  screens = "home:core pay:gallery,core,payment item:gallery,core"
-  app = sketch("gallery:200 core:400 payment:500", screens, "50:pay 20:item,home 100:home", 2, cost)
+  app = App.new(gallery(cost))
   expect Comparison.run(app).rejects_new_plan() == (cost > 500)
 }
 

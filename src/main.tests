@@ -5,7 +5,7 @@ import ./app { VisitDescription }
 import ./last { LastManifest }
 import ./old_bundler { OldBundler }
 import ./release { Figures }
-import ./samples { describe, last_manifest }
+import ./samples { describe, gallery, last_manifest, one_byte_worse }
 
 const shop: [u8] = embed "../demo/shop.json"
 
@@ -29,22 +29,16 @@ test "the shop's visitors no longer fetch reviews with the home screen" with sce
 }
 
 test "a rejected plan is reported, and the old one is printed" with scenarios {
-  input = concat([
-    `{"request_limit":2,"visits":[{"screens":["a"]}],"modules":[`,
-    `{"name":"x","bytes":1},{"name":"y","bytes":10},{"name":"z","bytes":20}],"screens":[`,
-    `{"name":"all","admin":false,"modules":["x","y","z"]},`,
-    `{"name":"a","admin":false,"modules":["z"]},{"name":"b","admin":false,"modules":["y"]},`,
-    `{"name":"c","admin":false,"modules":["x","z"]}]}`,
-  ]).utf8_lossy()
-
+  site = one_byte_worse(cost: 1000)
+  busier = Description { ..site, visits: [VisitDescription { screens: ["a"], count: 7 }] }
   with_tool(() => {
-    run = run_command("", input: input)
+    run = run_command("", input: json.encode(site))
     expect run.exit_code == 0
     expect run.stderr == "regroup: kept the old plan, since the new one fetches 1 byte more\n"
     manifest = json.decode_strict<Manifest>(run.stdout)
     expect manifest.plan == :new_rejected and manifest.bundles[0].modules == ["x", "y"]
 
-    expect run_command("", input: input.replace(`["a"]`, `["a"],"count":7`)).stderr
+    expect run_command("", input: json.encode(busier)).stderr
       == "regroup: kept the old plan, since the new one fetches 7 bytes more\n"
   })
 }
@@ -165,15 +159,9 @@ test "a plan that saves no bytes and takes more requests is rejected" with scena
   })
 }
 
-fn regroup_store(cost: Int) -> List<Text> {
-  screens = "home:framework checkout:gallery,framework,payment product:gallery,framework"
-  visits = "50:checkout 20:product,home 100:home"
-  regroup("gallery:200 framework:400 payment:500", screens, visits, cost)
-}
-
 test "a plan whose extra requests are worth more than its saved bytes is rejected" with scenarios {
   with_tool(() => {
-    expect regroup_store(cost: 1000) == [
+    expect in_brief(run_command("", input: json.encode(gallery(cost: 1000)))) == [
       "new_rejected: 127000 bytes in 220 to 117000 bytes in 240",
       "gallery,framework:600 payment:500",
       "home:0 400/600 60000/40000",
@@ -186,7 +174,7 @@ test "a plan whose extra requests are worth more than its saved bytes is rejecte
 
 test "a plan that costs the same ships" with scenarios {
   with_tool(() => {
-    expect regroup_store(cost: 500) == [
+    expect in_brief(run_command("", input: json.encode(gallery(cost: 500)))) == [
       "new_accepted: 127000 bytes in 220 to 117000 bytes in 240",
       "gallery,payment:700 framework:400",
       "home:1 400/400 60000/40000",
@@ -410,7 +398,7 @@ test "a carried plan that fetches more than the old one doesn't ship" with scena
 }
 
 test "a fresh plan's rejection is reported only if the fresh plan ships" with scenarios {
-  site = describe("x:1 y:10 z:20", "all:x,y,z a:z b:y c:x,z", "1:a", 2, 0)
+  site = one_byte_worse()
   with_tool(() => {
     plain = run_command("", input: json.encode(site))
     fresh = run_after(last_manifest(""), site)

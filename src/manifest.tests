@@ -1,7 +1,11 @@
-import ./samples { sketch }
+import ./app { App, Module, ScreenDescription }
+import ./samples { one_byte_worse }
 
 test "after a rejection, the manifest lists the old plan and both replays" {
-  app = sketch("x:1 y:10 z:20 w:7", "all:x,y,z a:z b:y c:x,z !staff:w", "1:a", limit: 2)
+  var site = one_byte_worse()
+  site.modules.push(Module { name: "w", bytes: 7 })
+  site.screens.push(ScreenDescription { name: "staff", admin: true, modules: ["w"] })
+  app = App.new(site)
   manifest = Manifest.new(Comparison.run(app))
   expect manifest.plan == :new_rejected
   expect manifest.replay == Both {

@@ -1,5 +1,5 @@
 import ./app { Description }
-import ./samples { describe, last_release, sketch }
+import ./samples { describe, gallery, last_release, one_byte_worse }
 
 // Joining a with b wastes nothing, and saves each visitor a request.
 fn pair(percent: Int, bytes: Int, cost: Int) -> App {
@@ -38,15 +38,14 @@ test "returning_percent weighs the two replays" {
 }
 
 test "a carried plan that costs more than the old one doesn't ship, though it's all cached" {
-  screens = "home:core pay:gallery,core,payment item:gallery,core"
   cost = each(500, 501)
-  app = sketch("gallery:200 core:400 payment:500", screens, "50:pay 20:item,home 100:home", 2, cost)
-  expect choice(app, "0:700:gallery,payment 1:400:core")
+  app = App.new(gallery(cost))
+  expect choice(app, "0:700:gallery,payment 1:400:framework")
     == if cost == 500 { :carried } else { :fresh }
 }
 
 test "the fresh plan is the old one, if the new one is rejected" {
-  app = sketch("x:1 y:10 z:20", "all:x,y,z a:z b:y c:x,z", "1:a", limit: 2)
+  app = App.new(one_byte_worse())
   release = Release.new(Comparison.run(app), last_release("7:21:x,z 8:10:y"))
   expect release.decision == Decision {
     choice: :fresh,

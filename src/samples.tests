@@ -29,6 +29,19 @@ pub fn describe(modules: Str, screens: Str, visits: Str, limit: Int, cost: Int) 
   }
 }
 
+// Its new plan fetches 1 byte more than the old one. Merging spares the unvisited screen b 20
+// bytes, at the cost of that byte in the only visit.
+pub fn one_byte_worse(cost: Int = 0) -> Description {
+  describe("x:1 y:10 z:20", "all:x,y,z a:z b:y c:x,z", "1:a", limit: 2, cost: cost)
+}
+
+// Its new plan saves 10,000 bytes and takes 20 requests more, so the plans tie at a cost of 500.
+pub fn gallery(cost: Int) -> Description {
+  modules = "gallery:200 framework:400 payment:500"
+  screens = "home:framework checkout:gallery,framework,payment product:gallery,framework"
+  describe(modules, screens, "50:checkout 20:product,home 100:home", limit: 2, cost: cost)
+}
+
 // Builds a last release from a list such as "0:120:core,cart !4:3:bans", which has each bundle's
 // id, bytes and modules. A ! marks one that isn't public.
 pub fn last_release(bundles: Str, next_id: Int? = none) -> LastRelease {
