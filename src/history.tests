@@ -1,5 +1,5 @@
 // Plans one release after another, each against the manifest of the one before. The checks go by
-// the names in the manifests, as the ticket words them.
+// the names in the manifests, as README.md and NOTES.md word the rules.
 import json
 import random { Rng }
 import ./app { App, Description, Module }
@@ -116,7 +116,9 @@ fn random_site(seed: u32, shape: Shape) -> Description {
   site
 }
 
-test "nor does it after no last release, or after a scattered one" (seed: u32) {
+test "replanning a first release, or one after a scattered release, changes no bundle and no id" (
+  seed: u32,
+) {
   site = random_site(seed, each(Shape.all))
   expect_settled(plan_afresh(site), site)
   expect_settled(plan_after(random_last(seed, App.new(site)), site), site)

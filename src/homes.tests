@@ -38,7 +38,7 @@ test "groups of one home stay apart by today's kind, and so does what no screen 
   expect joined(app, each("0:5:a,b,c,d,unused", "!0:5:a,b,c,d,unused")) == ["a,b", "c,d", "unused"]
 }
 
-// The ticket's rule, with a search of every last bundle.
+// Searches every last bundle, from the lowest id, for the one that held most of the group's bytes.
 fn slow_home(group: Bundle, app: App, last: LastRelease) -> Int? {
   if not app.screens.any(screen => screen.needs.has(group.modules[0])) { return none }
   var home: Int? = none, most_bytes = -1
