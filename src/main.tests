@@ -15,6 +15,18 @@ fn with_tool(scene: fn()) {
 
 fn shop_text() -> Str { shop.utf8() else panic("the demo is text") }
 
+// Runs the command on a description, with just the options that are given.
+fn regroup(site: Description, last: LastManifest? = none, prefetch: Int? = none) -> CommandResult {
+  var options = List<Text>()
+  if last is some(manifest) {
+    write_file("last.json", json.encode(manifest))
+    options.push("--last last.json")
+  }
+
+  if prefetch is some(percent) { options.push("--prefetch {percent}") }
+  run_command(options.join(" "), input: json.encode(site))
+}
+
 test "the shop's visitors no longer fetch reviews with the home screen" with scenarios {
   with_tool(() => {
     run = run_command("shop.json")
@@ -32,20 +44,15 @@ test "a rejected plan is reported, and the old one is printed" with scenarios {
   site = one_byte_worse(cost: 1000)
   busier = Description { ..site, visits: [VisitDescription { screens: ["a"], count: 7 }] }
   with_tool(() => {
-    run = run_command("", input: json.encode(site))
+    run = regroup(site)
     expect run.exit_code == 0
     expect run.stderr == "regroup: kept the old plan, since the new one fetches 1 byte more\n"
     manifest = json.decode_strict<Manifest>(run.stdout)
     expect manifest.plan == :new_rejected and manifest.bundles[0].modules == ["x", "y"]
 
-    expect run_command("", input: json.encode(busier)).stderr
+    expect regroup(busier).stderr
       == "regroup: kept the old plan, since the new one fetches 7 bytes more\n"
   })
-}
-
-// Runs the command with a limit of 2, on an application that's written as for samples.sketch.
-fn regroup(modules: Str, screens: Str, visits: Str, cost: Int = 1000) -> List<Text> {
-  in_brief(run_command("", input: json.encode(describe(modules, screens, visits, 2, cost))))
 }
 
 // Returns the manifest in brief, and then standard error. A bundle is "modules:bytes". A screen is
@@ -88,11 +95,15 @@ fn figures_in_brief(figures: Figures) -> Text {
     + "returning {figures.returning_bytes} in {figures.returning_requests}"
 }
 
-const with_error_page = "home:framework,banner error:framework"
+fn with_error_page(banner_bytes: Int, visits: Str) -> Description {
+  modules = "framework:90000 banner:{banner_bytes}"
+  describe(modules, "home:framework,banner error:framework", visits, limit: 2, cost: 1000)
+}
 
 test "an unvisited error page doesn't cost the real visitors a million requests" with scenarios {
+  site = with_error_page(banner_bytes: 200, visits: "1000000:home")
   with_tool(() => {
-    expect regroup("framework:90000 banner:200", with_error_page, "1000000:home") == [
+    expect in_brief(regroup(site)) == [
       "new_accepted: 90200000000 bytes in 2000000 to 90200000000 bytes in 1000000",
       "framework,banner:90200",
       "home:0 90200/90200 90200000000/90200000000",
@@ -102,8 +113,9 @@ test "an unvisited error page doesn't cost the real visitors a million requests"
 }
 
 test "an unvisited error page isn't loaded with just any code" with scenarios {
+  site = with_error_page(banner_bytes: 500000, visits: "3:home")
   with_tool(() => {
-    expect regroup("framework:90000 banner:500000", with_error_page, "3:home") == [
+    expect in_brief(regroup(site)) == [
       "new_accepted: 1770000 bytes in 6 to 1770000 bytes in 6",
       "framework:90000 banner:500000",
       "home:0,1 590000/590000 1770000/1770000",
@@ -113,8 +125,9 @@ test "an unvisited error page isn't loaded with just any code" with scenarios {
 }
 
 test "one real visitor's waste still needs spare bytes" with scenarios {
+  site = with_error_page(banner_bytes: 200, visits: "1000000:home 1:error")
   with_tool(() => {
-    expect regroup("framework:90000 banner:200", with_error_page, "1000000:home 1:error") == [
+    expect in_brief(regroup(site)) == [
       "new_accepted: 90200090000 bytes in 2000001 to 90200090000 bytes in 2000001",
       "framework:90000 banner:200",
       "home:0,1 90200/90200 90200000000/90200000000",
@@ -126,8 +139,9 @@ test "one real visitor's waste still needs spare bytes" with scenarios {
 test "real visitors don't fetch the FAQ to save an unvisited help page a request" with scenarios {
   modules = "header:150 faq:100 canvas:2000 fonts:3000 tools:9000"
   screens = "home:header help:header,faq editor:canvas,fonts,tools viewer:canvas print:fonts"
+  site = describe(modules, screens, "5:home 10:editor 100:viewer 1:print", limit: 2, cost: 1000)
   with_tool(() => {
-    expect regroup(modules, screens, "5:home 10:editor 100:viewer 1:print") == [
+    expect in_brief(regroup(site)) == [
       "new_accepted: 645750 bytes in 126 to 352750 bytes in 126",
       "header:150 faq:100 canvas:2000 fonts,tools:12000",
       "home:0 150/150 750/750",
@@ -147,8 +161,9 @@ test "a plan that saves no bytes and takes more requests is rejected" with scena
   screens =
     "catalog:search,framework account:badge,framework checkout:search,badge,payment,framework"
   visits = "1:checkout,catalog 1:catalog,account 50:checkout 10:account"
+  site = describe(modules, screens, visits, limit: 2, cost: 1000)
   with_tool(() => {
-    expect regroup(modules, screens, visits) == [
+    expect in_brief(regroup(site)) == [
       "new_rejected: 416200 bytes in 113 to 416200 bytes in 114",
       "search,badge,framework:2600 payment:5000",
       "catalog:0 2500/2600 2600/7600",
@@ -161,7 +176,7 @@ test "a plan that saves no bytes and takes more requests is rejected" with scena
 
 test "a plan whose extra requests are worth more than its saved bytes is rejected" with scenarios {
   with_tool(() => {
-    expect in_brief(run_command("", input: json.encode(gallery(cost: 1000)))) == [
+    expect in_brief(regroup(gallery(cost: 1000))) == [
       "new_rejected: 127000 bytes in 220 to 117000 bytes in 240",
       "gallery,framework:600 payment:500",
       "home:0 400/600 60000/40000",
@@ -174,7 +189,7 @@ test "a plan whose extra requests are worth more than its saved bytes is rejecte
 
 test "a plan that costs the same ships" with scenarios {
   with_tool(() => {
-    expect in_brief(run_command("", input: json.encode(gallery(cost: 500)))) == [
+    expect in_brief(regroup(gallery(cost: 500))) == [
       "new_accepted: 127000 bytes in 220 to 117000 bytes in 240",
       "gallery,payment:700 framework:400",
       "home:1 400/400 60000/40000",
@@ -187,8 +202,9 @@ test "a plan that costs the same ships" with scenarios {
 test "a lower cost doesn't excuse more bytes" with scenarios {
   modules = "framework:100 prices:150 payment:200 export:400"
   screens = "report:framework,prices,export checkout:framework,prices,payment home:framework"
+  site = describe(modules, screens, "30:checkout 20:home", limit: 2, cost: 1000)
   with_tool(() => {
-    expect regroup(modules, screens, "30:checkout 20:home") == [
+    expect in_brief(regroup(site)) == [
       "new_rejected: 18500 bytes in 80 to 22500 bytes in 50",
       "framework,prices:250 payment:200 export:400",
       "report:0,2 650/650 0/0",
@@ -253,15 +269,11 @@ test "damaged input is refused or planned, and never hangs" (position: u16, new_
   expect Outcome.new(app, none, none).manifest.screens.size == 5
 }
 
-fn run_after(last: LastManifest, description: Description) -> CommandResult {
-  write_file("last.json", json.encode(last))
-  run_command("--last last.json", input: json.encode(description))
-}
-
 fn office(percent: Int, core: Str = "core") -> Description {
   modules = "{core}:50000 chart:8000 form:6000 help:3000"
   screens = "home:core report:core,chart order:core,form audit:core,chart,form faq:help"
-  site = describe(modules, screens, "10:home 20:report 50:order 5:audit 10:faq", 2, 1000)
+  visits = "10:home 20:report 50:order 5:audit 10:faq"
+  site = describe(modules, screens, visits, limit: 2, cost: 1000)
   Description { ..site, returning_percent: percent }
 }
 
@@ -269,7 +281,7 @@ fn last_office() -> LastManifest { last_manifest("0:50000:core 1:14000:chart,for
 
 test "when only the visits change, returning visitors keep every bundle" with scenarios {
   with_tool(() => {
-    expect in_brief(run_after(last_office(), office(50))) == [
+    expect in_brief(regroup(office(50), last: last_office())) == [
       "new_accepted: 5330000 bytes in 170 to 5330000 bytes in 170",
       "core:50000 chart,form:14000 help:3000",
       "home:0 50000/50000 500000/500000",
@@ -287,7 +299,7 @@ test "when only the visits change, returning visitors keep every bundle" with sc
 test "when few visitors return, the fresh plan ships, and keeps the ids that it can"
     with scenarios {
   with_tool(() => {
-    expect in_brief(run_after(last_office(), office(1))) == [
+    expect in_brief(regroup(office(1), last: last_office())) == [
       "new_accepted: 5330000 bytes in 170 to 4990000 bytes in 120",
       "core,form:56000 chart:8000 help:3000",
       "home:3 50000/56000 500000/560000",
@@ -304,8 +316,8 @@ test "when few visitors return, the fresh plan ships, and keeps the ids that it 
 
 test "without the option, returning_percent and edited have no effect" with scenarios {
   with_tool(() => {
-    run = run_command("", input: json.encode(office(90, "*core")))
-    expect run == run_command("", input: json.encode(office(50)))
+    run = regroup(office(90, "*core"))
+    expect run == regroup(office(50))
     expect in_brief(run) == [
       "new_accepted: 5330000 bytes in 170 to 4990000 bytes in 120",
       "core,form:56000 chart:8000 help:3000",
@@ -321,10 +333,10 @@ test "without the option, returning_percent and edited have no effect" with scen
 test "a group that spans two last bundles goes with most of its bytes" with scenarios {
   modules = "core:50000 date:500 cart:9000 list:7000 promo:2000 tax:300"
   screens = "home:core,list basket:core,date,cart,tax,promo offers:core,promo"
-  site = describe(modules, screens, "100:home 20:home,basket 10:offers", 2, 1000)
+  site = describe(modules, screens, "100:home 20:home,basket 10:offers", limit: 2, cost: 1000)
   last = last_manifest("0:50500:date,core 4:7000:list 2:9300:cart,tax")
   with_tool(() => {
-    expect in_brief(run_after(last, site)) == [
+    expect in_brief(regroup(site, last: last)) == [
       "new_accepted: 7694000 bytes in 280 to 7694000 bytes in 280",
       "core:50000 date,cart,promo,tax:11800 list:7000",
       "home:5,4 57000/57000 6840000/6840000",
@@ -340,10 +352,10 @@ test "a group that spans two last bundles goes with most of its bytes" with scen
 test "code that's no longer public, or no longer needed, leaves its bundle" with scenarios {
   modules = "core:40000 export:12000 legacy:2000 users:9000 shop:7000 help:1000"
   screens = "home:core,shop faq:core,help !admin_users:core,export,users"
-  site = describe(modules, screens, "100:home 5:faq 2:admin_users", 3, 1000)
+  site = describe(modules, screens, "100:home 5:faq 2:admin_users", limit: 3, cost: 1000)
   last = last_manifest("0:54000:core,export,legacy !1:9000:users 2:7000:shop 3:1400:help,survey")
   with_tool(() => {
-    expect in_brief(run_after(last, site)) == [
+    expect in_brief(regroup(site, last: last)) == [
       "new_accepted: 5027000 bytes in 214 to 5027000 bytes in 214",
       "core:40000 export,users:21000 legacy:2000 shop:7000 help:1000",
       "home:4,2 47000/47000 4700000/4700000",
@@ -359,10 +371,10 @@ test "code that's no longer public, or no longer needed, leaves its bundle" with
 test "an edit, a new size or a new kind each take a new id" with scenarios {
   modules = "core:40000 *shop:7000 help:1100 stats:3000"
   screens = "home:core,shop faq:core,help !admin_stats:core,stats"
-  site = describe(modules, screens, "100:home 5:faq 2:admin_stats", 3, 1000)
+  site = describe(modules, screens, "100:home 5:faq 2:admin_stats", limit: 3, cost: 1000)
   last = last_manifest("7:40000:core 3:7000:shop 9:1000:help 5:3000:stats", next_id: 12)
   with_tool(() => {
-    expect in_brief(run_after(last, site)) == [
+    expect in_brief(regroup(site, last: last)) == [
       "new_accepted: 4991500 bytes in 214 to 4991500 bytes in 214",
       "core:40000 shop:7000 help:1100 stats:3000",
       "home:7,12 47000/47000 4700000/4700000",
@@ -377,14 +389,15 @@ test "an edit, a new size or a new kind each take a new id" with scenarios {
 
 fn video_site() -> Description {
   screens = "home:core watch:core,video faq:help"
-  site = describe("core:40000 video:30000 help:1000", screens, "100:home 5:watch 5:faq", 2, 1000)
+  modules = "core:40000 video:30000 help:1000"
+  site = describe(modules, screens, "100:home 5:watch 5:faq", limit: 2, cost: 1000)
   Description { ..site, returning_percent: 100 }
 }
 
 test "a carried plan that fetches more than the old one doesn't ship" with scenarios {
   last = last_manifest("0:70000:core,video 1:1000:help")
   with_tool(() => {
-    expect in_brief(run_after(last, video_site())) == [
+    expect in_brief(regroup(video_site(), last: last)) == [
       "new_accepted: 4355000 bytes in 115 to 4355000 bytes in 115",
       "core:40000 video:30000 help:1000",
       "home:2 40000/40000 4000000/4000000",
@@ -400,13 +413,13 @@ test "a carried plan that fetches more than the old one doesn't ship" with scena
 test "a fresh plan's rejection is reported only if the fresh plan ships" with scenarios {
   site = one_byte_worse()
   with_tool(() => {
-    plain = run_command("", input: json.encode(site))
-    fresh = run_after(last_manifest(""), site)
+    plain = regroup(site)
+    fresh = regroup(site, last: last_manifest(""))
     expect fresh.stderr == "{kept_old_plan} fetches 1 byte more\n"
     expect Manifest { ..json.decode_strict<Manifest>(fresh.stdout), release: none, next_id: none }
       == json.decode_strict<Manifest>(plain.stdout)
 
-    carried = run_after(last_manifest("0:11:x,y 1:20:z"), site)
+    carried = regroup(site, last: last_manifest("0:11:x,y 1:20:z"))
     expect carried.stderr == ""
       and in_brief(carried)[0] == "new_accepted: 20 bytes in 1 to 20 bytes in 1"
   })
@@ -414,7 +427,7 @@ test "a fresh plan's rejection is reported only if the fresh plan ships" with sc
 
 test "the manifest ends with release and next_id" with scenarios {
   with_tool(() => {
-    printed = run_after(last_office(), office(50)).stdout.words().list().join("")
+    printed = regroup(office(50), last: last_office()).stdout.words().list().join("")
     expect printed.ends_with(
       concat([
         `}}],"release":{"choice":"carried","carried_plan":`,
@@ -435,34 +448,30 @@ test "a mistake in the last manifest is blamed on it, and no manifest is printed
   with_tool(() => {
     expect run_command("--last x shop.json") == blames_last(2, `"x": no such file or folder`)
     expect run_command("--last shop.json shop.json") == blames_last(1, `"bundles": is needed`)
-    expect run_after(last_manifest("0:70000:core,video 1:31000:help,video"), site)
+    expect regroup(site, last: last_manifest("0:70000:core,video 1:31000:help,video"))
       == blames_last(1, "module video is listed twice")
-    expect run_after(last_manifest("4:1:core 4:1:help"), site)
+    expect regroup(site, last: last_manifest("4:1:core 4:1:help"))
       == blames_last(1, "two bundles have the id 4")
-    expect run_after(last_manifest("4:1:core", next_id: 3), site)
+    expect regroup(site, last: last_manifest("4:1:core", next_id: 3))
       == blames_last(1, "next_id is 3, which isn't above the id 4")
-    expect run_after(last_manifest("", next_id: Int.max_value() - 2), site)
+    expect regroup(site, last: last_manifest("", next_id: Int.max_value() - 2))
       == blames_last(1, "its ids are so high that the new ones wouldn't fit in 63 bits")
     expect run_command("--last x", input: shop_text().replace("90000", "-1"))
       == refusal(1, `"modules[0].bytes": must be at least 0`)
   })
 }
 
-fn run_prefetching(percent: Int, description: Description) -> CommandResult {
-  run_command("--prefetch {percent}", input: json.encode(description))
-}
-
 fn storefront(visits: Str, cost: Int) -> Description {
   modules = "framework:90000 carousel:12000 reviews:30000 prices:45000 payment:60000 faq:8000"
   screens = "home:framework,carousel product:framework,reviews,prices "
     + "checkout:framework,prices,payment help:framework,faq"
-  describe(modules, screens, visits, 3, cost)
+  describe(modules, screens, visits, limit: 3, cost: cost)
 }
 
 test "a screen prefetches for the next step only" with scenarios {
   site = storefront("400:home 300:home,product 300:home,product,checkout", cost: 1000)
   with_tool(() => {
-    expect in_brief(run_prefetching(50, site)) == [
+    expect in_brief(regroup(site, prefetch: 50)) == [
       "new_accepted: 165000000 bytes in 3500 to 165000000 bytes in 1900",
       "framework,carousel:102000 reviews,prices:75000 payment:60000 faq:8000",
       "home:0 102000/102000 102000000/102000000 [1]",
@@ -476,7 +485,7 @@ test "a screen prefetches for the next step only" with scenarios {
 test "a screen may have several likely next screens" with scenarios {
   visits = "25:home,checkout 15:home,product 10:home,product,home 24:home,help 26:home"
   with_tool(() => {
-    expect in_brief(run_prefetching(25, storefront(visits, cost: 0))) == [
+    expect in_brief(regroup(storefront(visits, cost: 0), prefetch: 25)) == [
       "new_accepted: 14892000 bytes in 324 to 14892000 bytes in 324",
       "framework:90000 carousel:12000 reviews:30000 prices:45000 payment:60000 faq:8000",
       "home:0,1 102000/102000 10200000/10200000 [2, 3, 4]",
@@ -492,8 +501,9 @@ test "going back and forth doesn't make a screen likelier" with scenarios {
   screens = "inbox:framework,list message:framework,viewer settings:framework,forms"
   visits = "3:inbox,message,inbox,message,inbox,message 4:inbox,inbox,inbox,settings "
     + "2:message,inbox 1:inbox"
+  site = describe(modules, screens, visits, limit: 2, cost: 0)
   with_tool(() => {
-    expect in_brief(run_prefetching(40, describe(modules, screens, visits, 2, 0))) == [
+    expect in_brief(regroup(site, prefetch: 40)) == [
       "new_accepted: 820000 bytes in 29 to 820000 bytes in 29",
       "framework:50000 list:10000 viewer:20000 forms:30000",
       "inbox:0,1 60000/60000 500000/500000 [3]",
@@ -508,11 +518,10 @@ test "a release prefetches by its own ids, and unchanged bundles too" with scena
   screens = "home:framework product:framework,reviews,prices "
     + "!admin-orders:framework,prices,refunds !admin-sales:framework,charts"
   visits = "70:home,product 30:home 3:admin-orders,admin-sales 1:admin-orders"
-  input = json.encode(describe(modules, screens, visits, 3, 0))
+  site = describe(modules, screens, visits, limit: 3, cost: 0)
   last = "7:90000:framework 9:30000:reviews 3:45000:prices !4:25000:refunds !5:40000:charts"
   with_tool(() => {
-    write_file("last.json", json.encode(last_manifest(last, next_id: 12)))
-    expect in_brief(run_command("--last last.json --prefetch 60", input: input)) == [
+    expect in_brief(regroup(site, last: last_manifest(last, next_id: 12), prefetch: 60)) == [
       "new_accepted: 15010000 bytes in 255 to 15010000 bytes in 255",
       "framework:90000 reviews:30000 prices:45000 refunds:25000 charts:40000",
       "home:7 90000/90000 9000000/9000000 [12, 3]",
@@ -529,9 +538,9 @@ test "a release prefetches by its own ids, and unchanged bundles too" with scena
 test "after a rejection, the old plan's bundles are prefetched" with scenarios {
   modules = "framework:100 prices:150 payment:200 export:400"
   screens = "report:framework,prices,export checkout:framework,prices,payment home:framework"
-  site = describe(modules, screens, "1:home,checkout 30:checkout 20:home", 2, 1000)
+  site = describe(modules, screens, "1:home,checkout 30:checkout 20:home", limit: 2, cost: 1000)
   with_tool(() => {
-    expect in_brief(run_prefetching(1, site)) == [
+    expect in_brief(regroup(site, prefetch: 1)) == [
       "new_rejected: 18950 bytes in 82 to 22950 bytes in 51",
       "framework,prices:250 payment:200 export:400",
       "report:0,2 650/650 0/0 []",
@@ -544,9 +553,9 @@ test "after a rejection, the old plan's bundles are prefetched" with scenarios {
 
 test "one visitor in very many decides what's prefetched" with scenarios {
   visits = "200000000000000000:first,second 199999999999999999:first,third 1:first"
-  site = describe("a:1 b:1 c:1", "first:a second:b third:c", visits, 1, 0)
+  site = describe("a:1 b:1 c:1", "first:a second:b third:c", visits, limit: 1, cost: 0)
   with_tool(() => {
-    expect in_brief(run_prefetching(50, site)) == [
+    expect in_brief(regroup(site, prefetch: 50)) == [
       "new_accepted: 799999999999999999 bytes in 799999999999999999 to 799999999999999999 bytes in 799999999999999999",
       "a:1 b:1 c:1",
       "first:0 1/1 400000000000000000/400000000000000000 [1]",
@@ -557,10 +566,11 @@ test "one visitor in very many decides what's prefetched" with scenarios {
 }
 
 test "a sign-in page doesn't prefetch administrator-only code" with scenarios {
-  site =
-    describe("core:9 grid:5 bans:7", "login:core list:grid !staff:grid,bans", "1:login,staff", 2, 0)
+  modules = "core:9 grid:5 bans:7"
+  screens = "login:core list:grid !staff:grid,bans"
+  site = describe(modules, screens, "1:login,staff", limit: 2, cost: 0)
   with_tool(() => {
-    expect in_brief(run_prefetching(100, site))[1..3]
+    expect in_brief(regroup(site, prefetch: 100))[1..3]
       == ["core:9 grid:5 bans:7", "login:0 9/9 9/9 [1]"]
   })
 }
@@ -600,9 +610,9 @@ test "a percent may have a plus or zeros in front, and the last of a repeated op
 const four_modules = "a:29000 b:30000 c:20000 d:31000"
 
 test "listing the screens in another order keeps every id" with scenarios {
-  site = describe(four_modules, "y:b,c,d x:a,b,c z:c", "1000:x 100:y 1000:z", 2, 1000)
+  site = describe(four_modules, "y:b,c,d x:a,b,c z:c", "1000:x 100:y 1000:z", limit: 2, cost: 1000)
   with_tool(() => {
-    expect in_brief(run_after(last_manifest("0:90000:a,b,d 1:20000:c"), site)) == [
+    expect in_brief(regroup(site, last: last_manifest("0:90000:a,b,d 1:20000:c"))) == [
       "new_accepted: 170000000 bytes in 3200 to 141000000 bytes in 3200",
       "a,b,d:90000 c:20000",
       "y:0,1 81000/110000 11000000/11000000",
@@ -617,9 +627,9 @@ test "listing the screens in another order keeps every id" with scenarios {
 
 test "the old merging takes Zoo before about" with scenarios {
   screens = "about:b,c,d Zoo:a,b,c cart:c"
-  site = describe(four_modules, screens, "1000:Zoo 100:about 1000:cart", 2, 1000)
+  site = describe(four_modules, screens, "1000:Zoo 100:about 1000:cart", limit: 2, cost: 1000)
   with_tool(() => {
-    expect in_brief(run_prefetching(50, site)) == [
+    expect in_brief(regroup(site, prefetch: 50)) == [
       "new_accepted: 170000000 bytes in 3200 to 141000000 bytes in 3200",
       "a,b,d:90000 c:20000",
       "about:0,1 81000/110000 11000000/11000000 []",
@@ -630,8 +640,10 @@ test "the old merging takes Zoo before about" with scenarios {
 }
 
 test "the old merging takes p10 before p2" with scenarios {
+  screens = "p2:a,b,c p10:b,c,d p3:c"
+  site = describe(four_modules, screens, "1000:p2 100:p10 1000:p3", limit: 2, cost: 1000)
   with_tool(() => {
-    expect regroup(four_modules, "p2:a,b,c p10:b,c,d p3:c", "1000:p2 100:p10 1000:p3") == [
+    expect in_brief(regroup(site)) == [
       "new_rejected: 137100000 bytes in 3200 to 141000000 bytes in 3200",
       "a:29000 b,c:50000 d:31000",
       "p2:0,1 79000/79000 79000000/110000000",
@@ -645,7 +657,7 @@ test "the old merging takes p10 before p2" with scenarios {
 const one_byte_apart = "a:10000000000000001 b:10000000000000000 c:0"
 
 test "with huge modules, one wasted byte decides which merge meets the limit" with scenarios {
-  site = describe(one_byte_apart, "s:a,b,c t:c u:a v:b", "1:s 1:t 1:u 1:v", 2, 1000)
+  site = describe(one_byte_apart, "s:a,b,c t:c u:a v:b", "1:s 1:t 1:u 1:v", limit: 2, cost: 1000)
   expected: List<Text> = [
     "new_accepted: 50000000000000002 bytes in 5 to 50000000000000002 bytes in 5",
     "a:10000000000000001 b,c:10000000000000000",
@@ -657,8 +669,8 @@ test "with huge modules, one wasted byte decides which merge meets the limit" wi
 
   figures = "50000000000000002 bytes in 5, returning 50000000000000002 in 5"
   with_tool(() => {
-    expect in_brief(run_command("", input: json.encode(site))) == expected
-    expect in_brief(run_after(last_manifest(""), site))
+    expect in_brief(regroup(site)) == expected
+    expect in_brief(regroup(site, last: last_manifest("")))
       == expected + ["carried: ids 0 1, then 2", "carried plan: {figures}", "fresh plan: {figures}"]
   })
 }
@@ -666,8 +678,9 @@ test "with huge modules, one wasted byte decides which merge meets the limit" wi
 test "with a huge request cost, a few wasted bytes decide which merge saves requests"
     with scenarios {
   screens = "x:a,b,d y:b z:b,c,d"
+  site = describe("a:6 b:9 c:4 d:4", screens, "3:x 2:y 3:z", limit: 2, cost: 50_000_000_000_000_000)
   with_tool(() => {
-    expect regroup("a:6 b:9 c:4 d:4", screens, "3:x 2:y 3:z", cost: 50_000_000_000_000_000) == [
+    expect in_brief(regroup(site)) == [
       "new_accepted: 164 bytes in 14 to 154 bytes in 11",
       "a:6 b,c,d:17",
       "x:0,1 19/23 69/69",
@@ -682,9 +695,10 @@ fn warning(screen: Str, bytes: Str, old_bytes: Str) -> Text {
 }
 
 test "a new screen that a release loads with other code is warned of" with scenarios {
-  site = describe("core:1000 editor:5000000", "home:core,editor signup:core", "1000:home", 25, 1000)
+  modules = "core:1000 editor:5000000"
+  site = describe(modules, "home:core,editor signup:core", "1000:home", limit: 25, cost: 1000)
   with_tool(() => {
-    expect in_brief(run_after(last_manifest("0:5001000:core,editor"), site)) == [
+    expect in_brief(regroup(site, last: last_manifest("0:5001000:core,editor"))) == [
       "new_accepted: 5001000000 bytes in 2000 to 5001000000 bytes in 1000",
       "core,editor:5001000",
       "home:0 5001000/5001000 5001000000/5001000000",
@@ -697,17 +711,20 @@ test "a new screen that a release loads with other code is warned of" with scena
 
     // The carried plan doesn't ship if signup is popular, and then there's nothing to warn of.
     visits = site.visits + [VisitDescription { screens: ["signup"], count: 1000 }]
-    run = run_after(last_manifest("0:5001000:core,editor"), Description { ..site, visits })
+    run = regroup(Description { ..site, visits }, last: last_manifest("0:5001000:core,editor"))
     expect run.exit_code == 0 and run.stderr == ""
   })
 }
 
-const with_signup = "home:core,ui,editor help:ui signup:core"
+fn signup_site(editor_bytes: Int, visits: Str) -> Description {
+  modules = "core:1000 ui:2000 editor:{editor_bytes}"
+  describe(modules, "home:core,ui,editor help:ui signup:core", visits, limit: 2, cost: 1000)
+}
 
 test "a visited screen is warned of too, and without a last release" with scenarios {
-  modules = "core:1000 ui:2000 editor:5000000"
+  site = signup_site(editor_bytes: 5_000_000, visits: "1000:home 10000:help 1:signup")
   with_tool(() => {
-    expect regroup(modules, with_signup, "1000:home 10000:help 1:signup") == [
+    expect in_brief(regroup(site)) == [
       "new_accepted: 5033003000 bytes in 12001 to 5028001000 bytes in 12001",
       "core,editor:5001000 ui:2000",
       "home:0,1 5003000/5003000 5003000000/5003000000",
@@ -719,8 +736,9 @@ test "a visited screen is warned of too, and without a last release" with scenar
 }
 
 test "one byte more than twice is warned of, and exactly twice isn't" with scenarios {
+  visits = "1000:home 10000:help"
   with_tool(() => {
-    expect regroup("core:1000 ui:2000 editor:5001", with_signup, "1000:home 10000:help") == [
+    expect in_brief(regroup(signup_site(editor_bytes: 5001, visits: visits))) == [
       "new_accepted: 38001000 bytes in 12000 to 28001000 bytes in 12000",
       "core,editor:6001 ui:2000",
       "home:0,1 8001/8001 8001000/8001000",
@@ -729,16 +747,16 @@ test "one byte more than twice is warned of, and exactly twice isn't" with scena
       warning("signup", "6,001", "3,000"),
     ]
 
-    expect regroup("core:1000 ui:2000 editor:5000", with_signup, "1000:home 10000:help")[4..]
+    expect in_brief(regroup(signup_site(editor_bytes: 5000, visits: visits)))[4..]
       == ["signup:0 1000/6000 0/0"]
   })
 }
 
 test "every heavy screen gets one line, in the order given" with scenarios {
   screens = "zoo:core !staff:bans home:core,editor !all:bans,log tiny:nil both:nil,dot about:core"
-  site = describe("core:10 editor:90 bans:2 log:7 nil:0 dot:1", screens, "", 9, 0)
+  site = describe("core:10 editor:90 bans:2 log:7 nil:0 dot:1", screens, "", limit: 9, cost: 0)
   with_tool(() => {
-    run = run_after(last_manifest("0:100:core,editor !1:9:bans,log 2:1:nil,dot"), site)
+    run = regroup(site, last: last_manifest("0:100:core,editor !1:9:bans,log 2:1:nil,dot"))
     expect run.exit_code == 0
       and run.stderr.lines().map(line => "{line}") == [
         warning("zoo", "100", "10"),
@@ -751,33 +769,35 @@ test "every heavy screen gets one line, in the order given" with scenarios {
 
 test "a warning names its screen as a refusal does" with scenarios {
   (name, shown) = each(("sign up", `"sign up"`), ("a\n\"b", `"a\x0a\x22b"`), ("é", `"é"`))
-  var site = describe("core:10 editor:90", "home:core,editor signup:core", "", 9, 0)
+  var site = describe("core:10 editor:90", "home:core,editor signup:core", "", limit: 9, cost: 0)
   site.screens[1].name = name
   twice = Description { ..site, screens: site.screens + site.screens[1..] }
   with_tool(() => {
-    expect run_after(last_manifest("0:100:core,editor"), site).stderr
+    expect regroup(site, last: last_manifest("0:100:core,editor")).stderr
       == "{warning(shown, "100", "10")}\n"
-    expect run_command("", input: json.encode(twice)) == refusal(1, "two screens are named {shown}")
+    expect regroup(twice) == refusal(1, "two screens are named {shown}")
   })
 }
 
 test "nothing is warned of for prefetching, or for a plan that's rejected" with scenarios {
-  site = describe("core:1 editor:900", "home:core edit:editor", "1:home,edit", 9, 0)
+  site = describe("core:1 editor:900", "home:core edit:editor", "1:home,edit", limit: 9, cost: 0)
   with_tool(() => {
-    expect in_brief(run_prefetching(1, site))[2..]
+    expect in_brief(regroup(site, prefetch: 1))[2..]
       == ["home:0 1/1 1/1 [1]", "edit:1 900/900 900/900 []"]
 
     // The new plan would give home 260 bytes, and the old one gives it 60.
     modules = "framework:10 prices:50 payment:200 export:400"
     screens = "report:framework,prices,export checkout:framework,prices,payment home:framework"
-    expect regroup(modules, screens, "30:checkout 20:home")[4..]
+    rejected = describe(modules, screens, "30:checkout 20:home", limit: 2, cost: 1000)
+    expect in_brief(regroup(rejected))[4..]
       == ["home:0 10/60 1200/5200", "{kept_old_plan} fetches 4,000 bytes more"]
   })
 }
 
 test "a screen may be too large to double" with scenarios {
   most = Int.max_value() - 1
+  site = describe("all:{most}", "home:all", "", limit: 2, cost: 0)
   with_tool(() => {
-    expect regroup("all:{most}", "home:all", "", cost: 0)[2..] == ["home:0 {most}/{most} 0/0"]
+    expect in_brief(regroup(site))[2..] == ["home:0 {most}/{most} 0/0"]
   })
 }
