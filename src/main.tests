@@ -2,8 +2,9 @@
 // for what it plans.
 import tasks
 import server/scenarios { run_command, start_command, write_file }
-import ./command/helpers { refusal, shop, shop_text, with_tool }
+import ./command/helpers { in_brief, refusal, regroup, shop, shop_text, with_tool }
 import ./old_bundler { OldBundler }
+import ./samples { describe }
 
 test "the shop's visitors no longer fetch reviews with the home screen" with scenarios {
   with_tool(() => {
@@ -15,6 +16,32 @@ test "the shop's visitors no longer fetch reviews with the home screen" with sce
       == ["framework carousel", "reviews prices", "payment address-form", "refunds"]
     expect manifest.screens[0].fetched_bytes == 102_000
     expect run_command(each("", "-"), input: shop_text()) == run
+  })
+}
+
+test "a file may have unneeded modules, a repeated need, empty lists and no count" with scenarios {
+  site = concat([
+    `{"request_limit":2,"request_cost":0,"modules":[{"name":"core","bytes":100},`,
+    `{"name":"old","bytes":7},{"name":"cart","bytes":20},{"name":"older","bytes":4}],"screens":[`,
+    `{"name":"home","admin":false,"modules":["core","core"]},`,
+    `{"name":"pay","admin":false,"modules":["cart","core"]},`,
+    `{"name":"blank","admin":false,"modules":[]}],"visits":[{"screens":["pay","home","pay"]},`,
+    `{"screens":[],"count":5},{"screens":["blank"],"count":3}]}`,
+  ])
+
+  with_tool(() => {
+    write_file("site.json", site)
+    run = run_command("site.json")
+    expect in_brief(run) == [
+      "new_accepted: 120 bytes in 2 to 120 bytes in 2",
+      "core:100 old,older:11 cart:20",
+      "home:0 100/100 0/0",
+      "pay:0,2 120/120 120/120",
+      "blank: 0/0 0/0",
+    ]
+
+    expect json.decode_strict<Manifest>(run.stdout).bundles.map(bundle => bundle.public)
+      == [true, false, true]
   })
 }
 
@@ -38,6 +65,24 @@ test "a mistake is explained, and no manifest is printed" with scenarios {
       == refusal(1, "public screen orders needs refunds, which is administrator-only")
     expect run_command("", input: shop_text().replace("90000", "-1"))
       == refusal(1, `"modules[0].bytes": must be at least 0`)
+  })
+}
+
+test "a public screen that needs a marked module is refused" with scenarios {
+  var site = describe("core:100 refunds:20", "home:core,refunds", "1:home", limit: 2, cost: 1000)
+  site.modules[1].admin_only = true
+  with_tool(() => {
+    expect regroup(site)
+      == refusal(1, "public screen home needs refunds, which is administrator-only")
+  })
+}
+
+test "a limit of 1 is refused for a screen that needs both kinds of code" with scenarios {
+  screens = "home:core !admin-staff:core,bans"
+  site = describe("core:100 bans:20", screens, "1:home", limit: 1, cost: 1000)
+  problem = "needs both public and administrator-only code, which takes two requests"
+  with_tool(() => {
+    expect regroup(site) == refusal(1, "screen admin-staff {problem}")
   })
 }
 

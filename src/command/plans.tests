@@ -69,6 +69,22 @@ test "real visitors don't fetch the FAQ to save an unvisited help page a request
   })
 }
 
+test "when three merges tie, the first two bundles are merged" with scenarios {
+  screens = "all:a,b,c only-a:a only-b:b only-c:c"
+  visits = "5:all 5:only-a 5:only-b 5:only-c"
+  site = describe("a:100 b:100 c:100", screens, visits, limit: 2, cost: 0)
+  with_tool(() => {
+    expect in_brief(regroup(site)) == [
+      "new_accepted: 4000 bytes in 25 to 4000 bytes in 25",
+      "a,b:200 c:100",
+      "all:0,1 300/300 1500/1500",
+      "only-a:0 100/200 1000/1000",
+      "only-b:0 100/200 1000/1000",
+      "only-c:1 100/100 500/500",
+    ]
+  })
+}
+
 test "with huge modules, one wasted byte decides which merge meets the limit" with scenarios {
   site = describe(one_byte_apart, "s:a,b,c t:c u:a v:b", "1:s 1:t 1:u 1:v", limit: 2, cost: 1000)
   expected: List<Text> = [

@@ -88,6 +88,23 @@ test "a sign-in page doesn't prefetch administrator-only code" with scenarios {
   })
 }
 
+test "a sign-in screen prefetches only the public bundle of an administrator's screen"
+    with scenarios {
+  modules = "core:9000 grid:5000 bans:7000"
+  screens = "login:core list:grid !admin-staff:grid,bans"
+  var site = describe(modules, screens, "8:login,admin-staff 2:login", limit: 3, cost: 0)
+  site.modules[2].admin_only = true
+  with_tool(() => {
+    expect in_brief(regroup(site, prefetch: 80)) == [
+      "new_accepted: 186000 bytes in 26 to 186000 bytes in 26",
+      "core:9000 grid:5000 bans:7000",
+      "login:0 9000/9000 90000/90000 [1]",
+      "list:1 5000/5000 0/0 []",
+      "admin-staff:1,2 12000/12000 96000/96000 []",
+    ]
+  })
+}
+
 test "a release prefetches by its own ids, and unchanged bundles too" with scenarios {
   modules = "framework:90000 *reviews:30000 prices:45000 refunds:25000 charts:40000"
   screens = "home:framework product:framework,reviews,prices "

@@ -167,6 +167,24 @@ test "a fresh plan's rejection is reported only if the fresh plan ships" with sc
   })
 }
 
+test "after a rejection, the old plan ships with new ids" with scenarios {
+  last = last_manifest("7:21:x,z 8:10:y", next_id: 12)
+  with_tool(() => {
+    expect in_brief(regroup(one_byte_worse(cost: 1000), last: last)) == [
+      "new_rejected: 20 bytes in 1 to 21 bytes in 1",
+      "x,y:11 z:20",
+      "all:12,13 31/31 0/0",
+      "a:13 20/20 20/21",
+      "b:12 10/11 0/0",
+      "c:12,13 21/31 0/0",
+      "fresh: ids 12 13, then 14",
+      "carried plan: 21 bytes in 1, returning 0 in 0",
+      "fresh plan: 20 bytes in 1, returning 20 in 1",
+      "{kept_old_plan} fetches 1 byte more",
+    ]
+  })
+}
+
 test "the manifest ends with release and next_id" with scenarios {
   with_tool(() => {
     printed = regroup(office(50), last: last_office()).stdout.words().list().join("")
@@ -196,5 +214,13 @@ test "a mistake in the last manifest is blamed on it, and no manifest is printed
       == blames_last(1, "its ids are so high that the new ones wouldn't fit in 63 bits")
     expect run_command("--last x", input: shop_text().replace("90000", "-1"))
       == refusal(1, `"modules[0].bytes": must be at least 0`)
+  })
+}
+
+test "a next_id that's already in use is refused" with scenarios {
+  site = describe("core:100", "home:core", "1:home", limit: 2, cost: 1000)
+  with_tool(() => {
+    expect regroup(site, last: last_manifest("4:100:core", next_id: 4))
+      == blames_last(1, "next_id is 4, which isn't above the id 4")
   })
 }

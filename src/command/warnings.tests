@@ -45,6 +45,23 @@ test "a screen that a visit opens is warned of, even without a last release" wit
   })
 }
 
+test "an administrator's screen is warned of" with scenarios {
+  screens = "!admin-staff:bans !admin-all:bans,log"
+  site = describe("bans:2000 log:7000", screens, "10:admin-all", limit: 9, cost: 1000)
+  with_tool(() => {
+    expect in_brief(regroup(site, last: last_manifest("!3:9000:log,bans"))) == [
+      "new_accepted: 90000 bytes in 20 to 90000 bytes in 10",
+      "bans,log:9000",
+      "admin-staff:3 2000/9000 0/0",
+      "admin-all:3 9000/9000 90000/90000",
+      "carried: ids !3, then 4",
+      "carried plan: 90000 bytes in 10, returning 0 in 0",
+      "fresh plan: 90000 bytes in 10, returning 0 in 0",
+      warning("admin-staff", "9,000", "2,000"),
+    ]
+  })
+}
+
 test "one byte more than twice is warned of, and exactly twice isn't" with scenarios {
   visits = "1000:home 10000:help"
   with_tool(() => {
