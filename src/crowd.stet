@@ -12,11 +12,23 @@ data Band { start: Size, end: Size, weight: Int }
 
 pub type Visitors { words: List<u64> }
 
+// How many of some visitors are in the description's visits, and how many are only assumed.
+pub data Headcount { real: Int, assumed: Int }
+
+pub type Audience = everyone | real_visitors
+
+pub fn Headcount.among(self, audience: Audience) -> Int {
+  match audience {
+    :everyone => @real + @assumed
+    :real_visitors => @real
+  }
+}
+
 pub type Crowd {
-  bands: List<Band>,
+  bands: List<Band>,  // The real visitors.
   width: Size,
   by_screen: List<Visitors>,
-  assumed_width: Size,  // The first words of the band of weight 1 hold only the assumed visitors.
+  assumed_width: Size,  // The words before the bands have a bit for each assumed visitor.
 }
 
 pub fn Crowd.new(app: App) -> Crowd {
@@ -29,9 +41,10 @@ pub fn Crowd.new(app: App) -> Crowd {
   for bit, screen in unvisited { by_screen[screen].words[bit / 64] = u64(1) << (bit % 64) }
 
   counts = count_by_screens(app)
-  var bands = List<Band>(), start = 0, width = assumed_width
+  var bands = List<Band>(), width = assumed_width
   for power in 0..63 {
     weight = 1 << power
+    start = width
     var bit = 0
     for screens, count in counts {
       if (count & weight) == 0 { continue }
@@ -45,7 +58,6 @@ pub fn Crowd.new(app: App) -> Crowd {
     }
 
     if width > start { bands.push(Band { start, end: width, weight }) }
-    start = width
   }
 
   Crowd { bands, width, by_screen, assumed_width }
@@ -76,20 +88,20 @@ pub fn Visitors.add_all(edit self, others: Visitors) {
   for at, word in others.words { @words[at] |= word }
 }
 
-pub fn Crowd.count(self, visitors: Visitors) -> Int { @count_shared(visitors, visitors) }
+pub fn Crowd.count(self, visitors: Visitors) -> Headcount { @count_shared(visitors, visitors) }
 
-pub fn Crowd.count_shared(self, a: Visitors, b: Visitors) -> Int {
-  @bands.sum(band => {
-    band.weight * shared_bits(a.words[band.start..band.end], b.words[band.start..band.end])
-  })
+// Merging spends most of its time here. Each call of a simd function tests the processor, so this
+// is the one, and not its helper.
+pub simd fn Crowd.count_shared(self, a: Visitors, b: Visitors) -> Headcount {
+  var real = 0
+  for band in @bands {
+    real += band.weight * shared_bits(a.words[band.start..band.end], b.words[band.start..band.end])
+  }
+
+  Headcount { real, assumed: shared_bits(a.words[..@assumed_width], b.words[..@assumed_width]) }
 }
 
-// How many of the visitors that count_shared counts are only assumed.
-pub fn Crowd.count_assumed(self, a: Visitors, b: Visitors) -> Int {
-  shared_bits(a.words[..@assumed_width], b.words[..@assumed_width])
-}
-
-simd fn shared_bits(a: [u64], b: [u64]) -> Int {
+inline fn shared_bits(a: [u64], b: [u64]) -> Int {
   require a.size == b.size
 
   var count = 0

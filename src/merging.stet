@@ -2,7 +2,7 @@
 // It only proposes labels, which Plan.merged turns into a plan that keeps the rules.
 import bitset { BitSet }
 import ./app { Positive }
-import ./crowd { Crowd, Visitors }
+import ./crowd { Audience, Crowd, Headcount, Visitors }
 import ./plan { Plan }
 
 // Merges until no screen is over the request limit. A merge's price is the bytes that it wastes,
@@ -30,9 +30,25 @@ type Part {
   is_public: Bool,
   screens: BitSet,
   visitors: Visitors,
-  visitor_count: Int,
-  real_count: Int,  // The visitors who aren't just assumed.
+  headcount: Headcount,
   merged_into: Size? = none,
+}
+
+// What merging two parts does to an audience's replay.
+data Effect { wasted_bytes: Int, saved_requests: Int }
+
+// The visitors who fetched both parts save a request, and those who fetched just one of them now
+// fetch the other too.
+fn Effect.of(a: Part, b: Part, shared: Headcount, audience: Audience) -> Effect {
+  both = shared.among(audience)
+  only_a = a.headcount.among(audience) - both
+  only_b = b.headcount.among(audience) - both
+  Effect { wasted_bytes: only_a * b.bytes + only_b * a.bytes, saved_requests: both }
+}
+
+// Is below 0 if the saved requests are worth more than the waste.
+fn Effect.added_cost(self, request_cost: Int) -> Int {
+  @wasted_bytes - @saved_requests * request_cost
 }
 
 // The fraction `bytes / per`. It's never divided out, since rounding would make close prices tie.
@@ -82,15 +98,12 @@ fn Merger.new(plan: Plan, goal: Goal) -> Merger {
   var parts = List<Part>(), unmerged = List<Size>()
   for number, bundle in plan.bundles {
     visitors = crowd.opening(users[number])
-    visitor_count = crowd.count(visitors)
-    screens = BitSet.of(users[number])
     parts.push(Part {
       bytes: bundle.bytes,
       is_public: bundle.is_public,
-      screens,
+      screens: BitSet.of(users[number]),
       visitors,
-      visitor_count,
-      real_count: visitor_count - crowd.count_assumed(visitors, visitors),
+      headcount: crowd.count(visitors),
     })
 
     unmerged.push(number)
@@ -160,33 +173,29 @@ fn Merger.price(self, a: Part, b: Part) -> Price? {
     :meet_limit => {
       relieved = count_in_all(a.screens, b.screens, @over_limit)
       if relieved == 0 { return none }
-      waste = wasted_bytes(a, b, @crowd.count_shared(a.visitors, b.visitors))
-      Price { bytes: waste, per: relieved }
+      shared = @crowd.count_shared(a.visitors, b.visitors)
+      Price { bytes: Effect.of(a, b, shared, :everyone).wasted_bytes, per: relieved }
     }
     :save_requests(request_cost, spare_bytes) => {
       // Counting shared visitors is slow, so skip a merge that wouldn't fit even at its best.
       bytes_left = spare_bytes - @wasted
-      if real_waste(a, b, min(a.real_count, b.real_count)) > bytes_left { return none }
+      if least_real_waste(a, b) > bytes_left { return none }
 
-      saved_requests = @crowd.count_shared(a.visitors, b.visitors)
-      price = wasted_bytes(a, b, saved_requests) - saved_requests * request_cost
+      shared = @crowd.count_shared(a.visitors, b.visitors)
+      price = Effect.of(a, b, shared, :everyone).added_cost(request_cost)
       if price >= 0 { return none }
 
-      real_saved = saved_requests - @crowd.count_assumed(a.visitors, b.visitors)
-      waste = real_waste(a, b, real_saved)
-      if waste > bytes_left or waste > real_saved * request_cost { return none }
+      real = Effect.of(a, b, shared, :real_visitors)
+      if real.wasted_bytes > bytes_left or real.added_cost(request_cost) > 0 { return none }
       Price { bytes: price, per: 1 }
     }
   }
 }
 
-// After a merge, the visitors who fetched just one of the parts fetch the other too.
-fn wasted_bytes(a: Part, b: Part, shared_visitors: Int) -> Int {
-  (a.visitor_count - shared_visitors) * b.bytes + (b.visitor_count - shared_visitors) * a.bytes
-}
-
-fn real_waste(a: Part, b: Part, real_shared: Int) -> Int {
-  (a.real_count - real_shared) * b.bytes + (b.real_count - real_shared) * a.bytes
+// At best, all the real visitors of the less popular part fetch the other one already.
+fn least_real_waste(a: Part, b: Part) -> Int {
+  most_shared = Headcount { real: min(a.headcount.real, b.headcount.real), assumed: 0 }
+  Effect.of(a, b, most_shared, :real_visitors).wasted_bytes
 }
 
 fn count_in_all(a: BitSet, b: BitSet, c: BitSet) -> Int {
@@ -206,17 +215,12 @@ fn Merger.merge(edit self, first: Size, second: Size) -> Size {
     if @excess[screen] == 0 { @over_limit.remove(screen) }
   }
 
-  shared_visitors = @crowd.count_shared(part.visitors, other.visitors)
-  @wasted += real_waste(
-    part,
-    other,
-    shared_visitors - @crowd.count_assumed(part.visitors, other.visitors),
-  )
+  shared = @crowd.count_shared(part.visitors, other.visitors)
+  @wasted += Effect.of(part, other, shared, :real_visitors).wasted_bytes
   part.bytes += other.bytes
   part.screens.add_all(other.screens)
   part.visitors.add_all(other.visitors)
-  part.visitor_count = @crowd.count(part.visitors)
-  part.real_count = part.visitor_count - @crowd.count_assumed(part.visitors, part.visitors)
+  part.headcount = @crowd.count(part.visitors)
 
   number = @parts.size
   @parts.push(part)
