@@ -170,26 +170,40 @@ fn Merger.cheapest_offers(self, part: Size, count: Size) -> List<Offer> {
 fn Merger.price(self, a: Part, b: Part) -> Price? {
   if a.is_public != b.is_public { return none }
   match @goal {
-    :meet_limit => {
-      relieved = count_in_all(a.screens, b.screens, @over_limit)
-      if relieved == 0 { return none }
-      shared = @crowd.count_shared(a.visitors, b.visitors)
-      Price { bytes: Effect.of(a, b, shared, :everyone).wasted_bytes, per: relieved }
-    }
+    :meet_limit => @price_to_meet_limit(a, b)
     :save_requests(request_cost, spare_bytes) => {
-      // Counting shared visitors is slow, so skip a merge that wouldn't fit even at its best.
+      // This only saves time. Counting shared visitors is slow, and such a merge can't qualify.
       bytes_left = spare_bytes - @wasted
       if least_real_waste(a, b) > bytes_left { return none }
-
-      shared = @crowd.count_shared(a.visitors, b.visitors)
-      price = Effect.of(a, b, shared, :everyone).added_cost(request_cost)
-      if price >= 0 { return none }
-
-      real = Effect.of(a, b, shared, :real_visitors)
-      if real.wasted_bytes > bytes_left or real.added_cost(request_cost) > 0 { return none }
-      Price { bytes: price, per: 1 }
+      @price_to_save_requests(a, b, request_cost, bytes_left)
     }
   }
+}
+
+fn Merger.price_to_meet_limit(self, a: Part, b: Part) -> Price? {
+  relieved = count_in_all(a.screens, b.screens, @over_limit)
+  if relieved == 0 { return none }
+
+  shared = @crowd.count_shared(a.visitors, b.visitors)
+  Price { bytes: Effect.of(a, b, shared, :everyone).wasted_bytes, per: relieved }
+}
+
+fn Merger.price_to_save_requests(
+  self,
+  a: Part,
+  b: Part,
+  request_cost: Int,
+  bytes_left: Int,
+) -> Price? {
+  shared = @crowd.count_shared(a.visitors, b.visitors)
+  added_cost = Effect.of(a, b, shared, :everyone).added_cost(request_cost)
+  real = Effect.of(a, b, shared, :real_visitors)
+
+  is_worthwhile = added_cost < 0
+  fits_spare_bytes = real.wasted_bytes <= bytes_left
+  spares_real_visitors = real.added_cost(request_cost) <= 0
+  qualifies = is_worthwhile and fits_spare_bytes and spares_real_visitors
+  if qualifies { Price { bytes: added_cost, per: 1 } } else { none }
 }
 
 // At best, all the real visitors of the less popular part fetch the other one already.
