@@ -26,11 +26,10 @@ fn Candidate.new(take plan: Plan) -> Candidate {
   Candidate { plan, replay }
 }
 
-// This can't overflow, since an App's dearest total fits in an Int.
 fn Candidate.cost(self) -> Int {
   claim result == cost_of(@plan)
 
-  @replay.bytes + @plan.app.request_cost * @replay.requests
+  @replay.totals.cost(@plan.app.request_cost)
 }
 
 pub type Comparison {
@@ -59,7 +58,7 @@ pub fn Comparison.run(app: App) -> Comparison {
 
   groups = first_grouping(app)
   old_way = Candidate.new(old_plan(groups))
-  new_way = Candidate.new(new_plan(groups, old_way.replay.bytes))
+  new_way = Candidate.new(new_plan(groups, old_way.replay.totals.bytes))
   Comparison { groups, old_way, new_way }
 }
 
@@ -144,7 +143,7 @@ fn new_plan(take groups: Plan, old_bytes: Int) -> Plan {
   }
 
   fitted = groups.merged(merging.meet_limit(groups))
-  fitted.merged(merging.save_requests(fitted, old_bytes - Replay.of(fitted).bytes))
+  fitted.merged(merging.save_requests(fitted, old_bytes - Replay.of(fitted).totals.bytes))
 }
 
 fn carried_plan(take groups: Plan, last: LastRelease) -> Plan {
@@ -170,7 +169,7 @@ pub spec fn Comparison.winner(self) -> Plan {
 pub fn Comparison.rejects_new_plan(self) -> Bool {
   claim result == @is_new_plan_worse()
 
-  @new_way.replay.bytes > @old_way.replay.bytes or @new_way.cost() > @old_way.cost()
+  @new_way.replay.totals.bytes > @old_way.replay.totals.bytes or @new_way.cost() > @old_way.cost()
 }
 
 pub fn Comparison.shipped(self) -> read Plan {

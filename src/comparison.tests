@@ -1,3 +1,4 @@
+import ./replay { Totals }
 import ./samples { Shape, gallery, last_release, one_byte_worse, random_app, sketch }
 
 fn dashboard(limit: Int = 2) -> App {
@@ -9,8 +10,9 @@ test "the new plan ships if it fetches fewer bytes" {
   app = dashboard()
   comparison = Comparison.run(app)
   expect comparison.old_way.plan.bundle_of == [0, 0, 1]
-    and comparison.old_way.replay.bytes == 56_500
-  expect comparison.shipped().bundle_of == [0, 1, 1] and comparison.new_way.replay.bytes == 53_520
+    and comparison.old_way.replay.totals.bytes == 56_500
+  expect comparison.shipped().bundle_of == [0, 1, 1]
+    and comparison.new_way.replay.totals.bytes == 53_520
   expect not comparison.rejects_new_plan()
 }
 
@@ -24,14 +26,15 @@ test "screens are ordered by the bytes of their names in UTF-8" {
 test "the new plan ships on a tie" {
   app = dashboard(limit: each(3, Int.max_value()))
   comparison = Comparison.run(app)
-  expect comparison.new_way.replay.bytes == comparison.old_way.replay.bytes
+  expect comparison.new_way.replay.totals.bytes == comparison.old_way.replay.totals.bytes
   expect not comparison.rejects_new_plan()
 }
 
 test "the new plan is rejected if it fetches one byte more" {
   app = App.new(one_byte_worse())
   comparison = Comparison.run(app)
-  expect comparison.new_way.replay.bytes == 21 and comparison.old_way.replay.bytes == 20
+  expect comparison.new_way.replay.totals.bytes == 21
+    and comparison.old_way.replay.totals.bytes == 20
   expect comparison.rejects_new_plan() and comparison.shipped().bundle_of == [0, 0, 1]
 }
 
@@ -68,20 +71,20 @@ test "every spare byte can be spent on requests, and no more" {
   expect comparison.shipped().bundle_of[3..] == if pay == 2980 { [2, 2] } else { [2, 3] }
 }
 
-fn exact_cost(replay: Replay, app: App) -> i128 {
-  i128(replay.bytes) + i128(app.request_cost) * i128(replay.requests)
+fn exact_cost(totals: Totals, app: App) -> i128 {
+  i128(totals.bytes) + i128(app.request_cost) * i128(totals.requests)
 }
 
 test "saving requests never raises the cost, and never causes a rejection" (seed: u32) {
   app = random_app(seed, each(Shape.all))
   groups = Plan.new(app, OldBundler.group(app.modules.size, app.screens.map(each => each.needs)))
-  fitted = Replay.of(groups.merged(merging.meet_limit(groups)))
+  fitted = Replay.of(groups.merged(merging.meet_limit(groups))).totals
   comparison = Comparison.run(app)
-  (old_replay, new_replay) = (comparison.old_way.replay, comparison.new_way.replay)
-  expect (new_replay.bytes > old_replay.bytes) == (fitted.bytes > old_replay.bytes)
-  expect exact_cost(new_replay, app) <= exact_cost(fitted, app)
+  (old_totals, new_totals) = (comparison.old_way.replay.totals, comparison.new_way.replay.totals)
+  expect (new_totals.bytes > old_totals.bytes) == (fitted.bytes > old_totals.bytes)
+  expect exact_cost(new_totals, app) <= exact_cost(fitted, app)
   if comparison.rejects_new_plan() {
-    expect fitted.bytes > old_replay.bytes or exact_cost(fitted, app) > exact_cost(old_replay, app)
+    expect fitted.bytes > old_totals.bytes or exact_cost(fitted, app) > exact_cost(old_totals, app)
   }
 }
 

@@ -165,13 +165,11 @@ fn with_ids(comparison: Comparison, ids: [Amount]) -> Manifest {
   new_replay = comparison.new_way.replay
   Manifest {
     plan: if comparison.rejects_new_plan() { :new_rejected } else { :new_accepted },
-    replay: Both { old_plan: totals(old_replay), new_plan: totals(new_replay) },
+    replay: Both { old_plan: old_replay.totals, new_plan: new_replay.totals },
     bundles: bundle_entries(comparison.shipped(), ids),
     screens: screen_entries(comparison.shipped(), ids, old_replay, new_replay),
   }
 }
-
-fn totals(replay: Replay) -> Totals { Totals { bytes: replay.bytes, requests: replay.requests } }
 
 fn bundle_entries(plan: Plan, ids: [Amount]) -> List<BundleEntry> {
   require ids.size == plan.bundles.size

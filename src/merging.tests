@@ -241,9 +241,9 @@ test "saving requests keeps to the spare bytes in the replay, and never raises i
   seed: u32,
 ) {
   app = random_app(seed, each(Shape.all))
-  before = Replay.of(one_bundle_each(app))
+  before = Replay.of(one_bundle_each(app)).totals
   for spare_bytes in [0, 30, 1000, Int.max_value()] {
-    after = Replay.of(Plan.new(app, thrifty(app, spare_bytes)))
+    after = Replay.of(Plan.new(app, thrifty(app, spare_bytes))).totals
     expect after.bytes - before.bytes <= spare_bytes
     expect after.bytes - before.bytes <= (before.requests - after.requests) * app.request_cost
   }

@@ -6,13 +6,20 @@ import ./last { LastRelease }
 import ./numbering { Numbering, is_unchanged, kept_id }
 import ./plan { Plan }
 import ./replay {
-  bytes_fetched, replay_with_cache, requests_made, uncached_bytes, uncached_requests,
+  Totals, bytes_fetched, replay_with_cache, requests_made, uncached_bytes, uncached_requests,
 }
 
 pub type Choice = carried | fresh
 
-// A plan's replay, and then its replay as if every visitor were returning.
+// A plan's replay, and then its replay as if every visitor were returning. They're two Totals, laid
+// out flat because the manifest prints them so.
 pub data Figures { bytes: Int, requests: Int, returning_bytes: Int, returning_requests: Int }
+
+fn Figures.usual(self) -> Totals { Totals { bytes: @bytes, requests: @requests } }
+
+fn Figures.returning(self) -> Totals {
+  Totals { bytes: @returning_bytes, requests: @returning_requests }
+}
 
 pub spec fn Figures.is_of(self, plan: Plan, last: LastRelease) -> Bool {
   @bytes == bytes_fetched(plan, plan.app.visits)
@@ -88,8 +95,8 @@ fn Figures.of(candidate: Candidate, last: LastRelease) -> Figures {
   prove is_cached == unchanged_bundles(plan, last)
   returning = replay_with_cache(plan, is_cached)
   Figures {
-    bytes: candidate.replay.bytes,
-    requests: candidate.replay.requests,
+    bytes: candidate.replay.totals.bytes,
+    requests: candidate.replay.totals.requests,
     returning_bytes: returning.bytes,
     returning_requests: returning.requests,
   }
@@ -99,7 +106,7 @@ fn Figures.of(candidate: Candidate, last: LastRelease) -> Figures {
 fn Figures.release_cost(self, app: App) -> i128 {
   claim result == @weighed(app.returning_percent, app.request_cost)
 
-  usual = @bytes + app.request_cost * @requests
-  returning = @returning_bytes + app.request_cost * @returning_requests
+  usual = @usual().cost(app.request_cost)
+  returning = @returning().cost(app.request_cost)
   i128(app.returning_percent) * i128(returning) + i128(100 - app.returning_percent) * i128(usual)
 }

@@ -3,16 +3,20 @@
 import ./app { Visit }
 import ./plan { Plan }
 
-// Totals over all visitors. A bundle's bytes count toward the screen that first fetches it.
-pub data Replay { bytes: Int, requests: Int, bytes_by_screen: List<Int> }
-
+// What all the visitors fetch.
 pub data Totals { bytes: Int, requests: Int }
+
+// This can't overflow for a replay's totals, since an App's dearest total fits in an Int.
+pub fn Totals.cost(self, request_cost: Int) -> Int { @bytes + request_cost * @requests }
+
+// A bundle's bytes count toward the screen that first fetches it.
+pub data Replay { totals: Totals, bytes_by_screen: List<Int> }
 
 // Every figure is the right one for this plan, and the screens' bytes add up to the total.
 pub spec fn Replay.is_of(self, plan: Plan) -> Bool {
-  @bytes == bytes_fetched(plan, plan.app.visits)
-    and @requests == requests_made(plan, plan.app.visits)
-    and @bytes_by_screen.sum() == @bytes
+  @totals.bytes == bytes_fetched(plan, plan.app.visits)
+    and @totals.requests == requests_made(plan, plan.app.visits)
+    and @bytes_by_screen.sum() == @totals.bytes
     and @bytes_by_screen.size == plan.app.screens.size
     and every screen, bytes in @bytes_by_screen {
       bytes == bytes_fetched_on(plan, plan.app.visits, screen)
@@ -84,7 +88,7 @@ pub fn Replay.of(plan: Plan) -> Replay {
   claim result.is_of(plan)
 
   by_screen = List.filled(plan.downloads.size, 0)
-  var replay = Replay { bytes: 0, requests: 0, bytes_by_screen: by_screen }
+  var replay = Replay { totals: Totals { bytes: 0, requests: 0 }, bytes_by_screen: by_screen }
   for at, visit in plan.app.visits {
     invariant every screen, bytes in replay.bytes_by_screen {
       bytes == bytes_fetched_on(plan, plan.app.visits[..at], screen)
@@ -97,9 +101,10 @@ pub fn Replay.of(plan: Plan) -> Replay {
 }
 
 fn Replay.add_visit(edit self, plan: Plan, visit: Visit) {
-  claim @bytes == old @bytes + bytes_for_visit(plan, visit, plan.bundles.size)
-  claim @requests == old @requests + requests_for_visit(plan, visit, plan.bundles.size)
-  claim @bytes_by_screen.sum() - @bytes == (old @bytes_by_screen).sum() - old @bytes
+  claim @totals.bytes == old @totals.bytes + bytes_for_visit(plan, visit, plan.bundles.size)
+  claim @totals.requests
+    == old @totals.requests + requests_for_visit(plan, visit, plan.bundles.size)
+  claim @bytes_by_screen.sum() - @totals.bytes == (old @bytes_by_screen).sum() - old @totals.bytes
   claim @bytes_by_screen.size == (old @bytes_by_screen).size
   claim every screen, bytes in @bytes_by_screen {
     bytes
@@ -107,8 +112,8 @@ fn Replay.add_visit(edit self, plan: Plan, visit: Visit) {
   }
 
   for number, fetcher in first_fetchers(plan, visit.screens) {
-    invariant @bytes == old @bytes + bytes_for_visit(plan, visit, number)
-    invariant @requests == old @requests + requests_for_visit(plan, visit, number)
+    invariant @totals.bytes == old @totals.bytes + bytes_for_visit(plan, visit, number)
+    invariant @totals.requests == old @totals.requests + requests_for_visit(plan, visit, number)
 
     // Each screen has been charged for the bundles before `number` that it was first to fetch.
     invariant every at, bytes in @bytes_by_screen {
@@ -117,9 +122,9 @@ fn Replay.add_visit(edit self, plan: Plan, visit: Visit) {
 
     screen = fetcher else continue
     bytes = visit.count * plan.bundles[number].bytes
-    @bytes += bytes
+    @totals.bytes += bytes
     @bytes_by_screen[screen] += bytes
-    @requests += visit.count
+    @totals.requests += visit.count
   }
 }
 

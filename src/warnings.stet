@@ -5,7 +5,7 @@ import system
 import ./comparison { Comparison }
 import ./manifest { Manifest }
 import ./plan { Plan }
-import ./replay { Replay }
+import ./replay { Totals }
 
 pub fn warn_about(manifest: Manifest, comparison: Comparison) {
   claim has_warned(manifest, comparison)
@@ -51,16 +51,16 @@ fn warning_lines(manifest: Manifest, comparison: Comparison) -> List<LogLine> {
 
 // Here and below, a number with commas is marked as unquoted, or the line would put it in quotes.
 fn rejection_line(comparison: Comparison) -> LogLine {
-  reason = rejection_reason(comparison.old_way.replay, comparison.new_way.replay)
+  reason = rejection_reason(comparison.old_way.replay.totals, comparison.new_way.replay.totals)
   "regroup: kept the old plan, since the new one {system.unquoted_line(reason)}"
 }
 
-fn rejection_reason(old_replay: Replay, new_replay: Replay) -> Text {
-  extra_bytes = new_replay.bytes - old_replay.bytes
+fn rejection_reason(old_totals: Totals, new_totals: Totals) -> Text {
+  extra_bytes = new_totals.bytes - old_totals.bytes
   bytes = extra_bytes.abs().with_noun("byte")
   if extra_bytes > 0 { return "fetches {bytes} more" }
 
-  requests = (new_replay.requests - old_replay.requests).with_noun("request")
+  requests = (new_totals.requests - old_totals.requests).with_noun("request")
   "saves {bytes} but takes {requests} more"
 }
 
