@@ -5,9 +5,7 @@ import ./comparison { Candidate, Comparison }
 import ./last { LastRelease }
 import ./numbering { Numbering, is_unchanged, kept_id }
 import ./plan { Plan }
-import ./replay {
-  Totals, bytes_fetched, replay_with_cache, requests_made, uncached_bytes, uncached_requests,
-}
+import ./replay { Replay, Totals, bytes_fetched, requests_made, uncached_bytes, uncached_requests }
 
 pub type Choice = carried | fresh
 
@@ -93,7 +91,7 @@ fn Figures.of(candidate: Candidate, last: LastRelease) -> Figures {
   plan = candidate.plan
   is_cached = List.filled_by(plan.bundles.size, number => kept_id(plan, number, last) is not none)
   prove is_cached == unchanged_bundles(plan, last)
-  returning = replay_with_cache(plan, is_cached)
+  returning = Replay.with_cache(plan, is_cached).totals
   Figures {
     bytes: candidate.replay.totals.bytes,
     requests: candidate.replay.totals.requests,

@@ -1,5 +1,5 @@
-// Replays the typical visits against a plan. A visitor starts with an empty cache, and keeps each
-// bundle for the rest of the visit.
+// Replays the typical visits against a plan. A visitor keeps each bundle for the rest of the visit,
+// and starts with an empty cache, unless a list says for each bundle whether it's cached.
 import ./app { Visit }
 import ./plan { Plan }
 
@@ -24,26 +24,16 @@ pub spec fn Replay.is_of(self, plan: Plan) -> Bool {
 }
 
 pub spec fn bytes_fetched(plan: Plan, visits: [Visit]) -> Int {
-  visits.sum(visit => bytes_for_visit(plan, visit, plan.bundles.size))
-}
-
-// Counts each bundle before `end` once for each visitor, if one of the visit's screens fetches it.
-pub spec fn bytes_for_visit(plan: Plan, visit: Visit, end: Int) -> Int {
-  range_list(0, end).sum(number => {
-    if 0 <= number < plan.bundles.size and is_fetched(plan, visit.screens, number) {
-      visit.count * plan.bundles[number].bytes
-    } else {
-      0
-    }
-  })
+  uncached_bytes(plan, visits, empty_cache(plan))
 }
 
 pub spec fn requests_made(plan: Plan, visits: [Visit]) -> Int {
-  visits.sum(visit => requests_for_visit(plan, visit, plan.bundles.size))
+  uncached_requests(plan, visits, empty_cache(plan))
 }
 
-pub spec fn requests_for_visit(plan: Plan, visit: Visit, end: Int) -> Int {
-  visit.count * range_list(0, end).count(number => is_fetched(plan, visit.screens, number))
+// What all the visitors fetch on opening this screen.
+pub spec fn bytes_fetched_on(plan: Plan, visits: [Visit], screen: Int) -> Int {
+  uncached_bytes_on(plan, visits, empty_cache(plan), screen)
 }
 
 // The visits' bytes, plus the application's request cost for each of their requests.
@@ -52,14 +42,16 @@ pub spec fn cost_of(plan: Plan) -> Int {
     + plan.app.request_cost * requests_made(plan, plan.app.visits)
 }
 
-// What all the visitors fetch on opening this screen.
-pub spec fn bytes_fetched_on(plan: Plan, visits: [Visit], screen: Int) -> Int {
-  visits.sum(visit => bytes_on_screen(plan, visit, screen, plan.bundles.size))
+pub spec fn empty_cache(plan: Plan) -> [Bool] { range_list(0, plan.bundles.size).map(_ => false) }
+
+pub spec fn uncached_bytes(plan: Plan, visits: [Visit], is_cached: [Bool]) -> Int {
+  visits.sum(visit => bytes_for_visit(plan, visit, is_cached, plan.bundles.size))
 }
 
-spec fn bytes_on_screen(plan: Plan, visit: Visit, screen: Int, end: Int) -> Int {
+// Counts each bundle before `end` once for each visitor, if they have to download it.
+pub spec fn bytes_for_visit(plan: Plan, visit: Visit, is_cached: [Bool], end: Int) -> Int {
   range_list(0, end).sum(number => {
-    if 0 <= number < plan.bundles.size and is_first_to_fetch(plan, visit.screens, screen, number) {
+    if 0 <= number < plan.bundles.size and misses_cache(plan, visit, is_cached, number) {
       visit.count * plan.bundles[number].bytes
     } else {
       0
@@ -67,7 +59,35 @@ spec fn bytes_on_screen(plan: Plan, visit: Visit, screen: Int, end: Int) -> Int 
   })
 }
 
-// The screen is opened, and needs the bundle, at a step when it isn't in the cache yet.
+pub spec fn uncached_requests(plan: Plan, visits: [Visit], is_cached: [Bool]) -> Int {
+  visits.sum(visit => requests_for_visit(plan, visit, is_cached, plan.bundles.size))
+}
+
+pub spec fn requests_for_visit(plan: Plan, visit: Visit, is_cached: [Bool], end: Int) -> Int {
+  visit.count * range_list(0, end).count(number => misses_cache(plan, visit, is_cached, number))
+}
+
+spec fn uncached_bytes_on(plan: Plan, visits: [Visit], is_cached: [Bool], screen: Int) -> Int {
+  visits.sum(visit => bytes_on_screen(plan, visit, is_cached, screen, plan.bundles.size))
+}
+
+spec fn bytes_on_screen(plan: Plan, visit: Visit, is_cached: [Bool], screen: Int, end: Int) -> Int {
+  range_list(0, end).sum(number => {
+    if 0 <= number < plan.bundles.size
+        and misses_cache(plan, visit, is_cached, number)
+        and is_first_to_fetch(plan, visit.screens, screen, number) {
+      visit.count * plan.bundles[number].bytes
+    } else {
+      0
+    }
+  })
+}
+
+pub spec fn misses_cache(plan: Plan, visit: Visit, is_cached: [Bool], number: Int) -> Bool {
+  0 <= number < is_cached.size and not is_cached[number] and is_fetched(plan, visit.screens, number)
+}
+
+// The screen is opened, and needs the bundle, at a step before which no screen has fetched it.
 spec fn is_first_to_fetch(plan: Plan, opened: [Size], screen: Int, number: Int) -> Bool {
   any step, each in opened {
     each == screen
@@ -87,97 +107,64 @@ pub spec fn fetches(plan: Plan, screen: Int, number: Int) -> Bool {
 pub fn Replay.of(plan: Plan) -> Replay {
   claim result.is_of(plan)
 
+  is_cached = List.filled(plan.bundles.size, false)
+  prove is_cached == empty_cache(plan)
+  Replay.with_cache(plan, is_cached)
+}
+
+// Replays the visits as if every visitor started with some of the bundles.
+pub fn Replay.with_cache(plan: Plan, is_cached: [Bool]) -> Replay {
+  require is_cached.size == plan.bundles.size
+  claim result.totals.bytes == uncached_bytes(plan, plan.app.visits, is_cached)
+  claim result.totals.requests == uncached_requests(plan, plan.app.visits, is_cached)
+  claim result.bytes_by_screen.sum() == result.totals.bytes
+  claim result.bytes_by_screen.size == plan.app.screens.size
+  claim every screen, bytes in result.bytes_by_screen {
+    bytes == uncached_bytes_on(plan, plan.app.visits, is_cached, screen)
+  }
+
   by_screen = List.filled(plan.downloads.size, 0)
   var replay = Replay { totals: Totals { bytes: 0, requests: 0 }, bytes_by_screen: by_screen }
   for at, visit in plan.app.visits {
     invariant every screen, bytes in replay.bytes_by_screen {
-      bytes == bytes_fetched_on(plan, plan.app.visits[..at], screen)
+      bytes == uncached_bytes_on(plan, plan.app.visits[..at], is_cached, screen)
     }
 
-    replay.add_visit(plan, visit)
+    replay.add_visit(plan, visit, is_cached)
   }
 
   replay
 }
 
-fn Replay.add_visit(edit self, plan: Plan, visit: Visit) {
-  claim @totals.bytes == old @totals.bytes + bytes_for_visit(plan, visit, plan.bundles.size)
-  claim @totals.requests
-    == old @totals.requests + requests_for_visit(plan, visit, plan.bundles.size)
+fn Replay.add_visit(edit self, plan: Plan, visit: Visit, is_cached: [Bool]) {
+  require is_cached.size == plan.bundles.size
+
+  spec end = plan.bundles.size
+  claim @totals.bytes == old @totals.bytes + bytes_for_visit(plan, visit, is_cached, end)
+  claim @totals.requests == old @totals.requests + requests_for_visit(plan, visit, is_cached, end)
   claim @bytes_by_screen.sum() - @totals.bytes == (old @bytes_by_screen).sum() - old @totals.bytes
   claim @bytes_by_screen.size == (old @bytes_by_screen).size
   claim every screen, bytes in @bytes_by_screen {
-    bytes
-      == (old @bytes_by_screen)[screen] + bytes_on_screen(plan, visit, screen, plan.bundles.size)
+    bytes == (old @bytes_by_screen)[screen] + bytes_on_screen(plan, visit, is_cached, screen, end)
   }
 
   for number, fetcher in first_fetchers(plan, visit.screens) {
-    invariant @totals.bytes == old @totals.bytes + bytes_for_visit(plan, visit, number)
-    invariant @totals.requests == old @totals.requests + requests_for_visit(plan, visit, number)
+    invariant @totals.bytes == old @totals.bytes + bytes_for_visit(plan, visit, is_cached, number)
+    invariant @totals.requests
+      == old @totals.requests + requests_for_visit(plan, visit, is_cached, number)
 
     // Each screen has been charged for the bundles before `number` that it was first to fetch.
     invariant every at, bytes in @bytes_by_screen {
-      bytes == (old @bytes_by_screen)[at] + bytes_on_screen(plan, visit, at, number)
+      bytes == (old @bytes_by_screen)[at] + bytes_on_screen(plan, visit, is_cached, at, number)
     }
 
     screen = fetcher else continue
+    if is_cached[number] { continue }
     bytes = visit.count * plan.bundles[number].bytes
     @totals.bytes += bytes
-    @bytes_by_screen[screen] += bytes
     @totals.requests += visit.count
+    @bytes_by_screen[screen] += bytes
   }
-}
-
-pub spec fn uncached_bytes(plan: Plan, visits: [Visit], is_cached: [Bool]) -> Int {
-  visits.sum(visit => uncached_bytes_for(plan, visit, is_cached, plan.bundles.size))
-}
-
-spec fn uncached_bytes_for(plan: Plan, visit: Visit, is_cached: [Bool], end: Int) -> Int {
-  range_list(0, end).sum(number => {
-    if 0 <= number < plan.bundles.size and misses_cache(plan, visit, is_cached, number) {
-      visit.count * plan.bundles[number].bytes
-    } else {
-      0
-    }
-  })
-}
-
-pub spec fn uncached_requests(plan: Plan, visits: [Visit], is_cached: [Bool]) -> Int {
-  visits.sum(visit => uncached_requests_for(plan, visit, is_cached, plan.bundles.size))
-}
-
-spec fn uncached_requests_for(plan: Plan, visit: Visit, is_cached: [Bool], end: Int) -> Int {
-  visit.count * range_list(0, end).count(number => misses_cache(plan, visit, is_cached, number))
-}
-
-spec fn misses_cache(plan: Plan, visit: Visit, is_cached: [Bool], number: Int) -> Bool {
-  0 <= number < is_cached.size and not is_cached[number] and is_fetched(plan, visit.screens, number)
-}
-
-// Replays the visits as if every visitor started with some of the bundles.
-pub fn replay_with_cache(plan: Plan, is_cached: [Bool]) -> Totals {
-  require is_cached.size == plan.bundles.size
-  claim result.bytes == uncached_bytes(plan, plan.app.visits, is_cached)
-  claim result.requests == uncached_requests(plan, plan.app.visits, is_cached)
-
-  var totals = Totals { bytes: 0, requests: 0 }
-  for at, visit in plan.app.visits {
-    invariant totals.bytes == uncached_bytes(plan, plan.app.visits[..at], is_cached)
-    invariant totals.requests == uncached_requests(plan, plan.app.visits[..at], is_cached)
-
-    spec before = totals
-    for number, fetcher in first_fetchers(plan, visit.screens) {
-      invariant totals.bytes == before.bytes + uncached_bytes_for(plan, visit, is_cached, number)
-      invariant totals.requests
-        == before.requests + uncached_requests_for(plan, visit, is_cached, number)
-
-      if fetcher is none or is_cached[number] { continue }
-      totals.bytes += visit.count * plan.bundles[number].bytes
-      totals.requests += visit.count
-    }
-  }
-
-  totals
 }
 
 // Returns, for each bundle, the first of the opened screens that fetches it.

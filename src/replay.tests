@@ -26,7 +26,7 @@ test "an empty visit fetches nothing" {
 test "a bundle that's already cached costs neither bytes nor a request" {
   app = sketch(modules, screens, "3:home,pay,home 2:faq")
   plan = Plan.new(app, [0, 1, 2])
-  expect replay_with_cache(plan, [false, false, false]) == Totals { bytes: 368, requests: 8 }
-  expect replay_with_cache(plan, [true, false, false]) == Totals { bytes: 68, requests: 5 }
-  expect replay_with_cache(plan, [true, true, true]) == Totals { bytes: 0, requests: 0 }
+  expect Replay.with_cache(plan, [false, false, false]).totals == Totals { bytes: 368, requests: 8 }
+  expect Replay.with_cache(plan, [true, false, false]).totals == Totals { bytes: 68, requests: 5 }
+  expect Replay.with_cache(plan, [true, true, true]).totals == Totals { bytes: 0, requests: 0 }
 }

@@ -7,7 +7,9 @@ import ./comparison { Comparison }
 import ./manifest { Manifest, describes }
 import ./grouping { have_same_users, keeps_groups }
 import ./plan { Plan }
-import ./replay { bytes_fetched, bytes_for_visit, is_fetched, requests_for_visit, requests_made }
+import ./replay {
+  bytes_fetched, bytes_for_visit, empty_cache, misses_cache, requests_for_visit, requests_made,
+}
 
 pub spec fn keeps_rules(manifest: Manifest, description: Description) -> Bool {
   is_well_formed(manifest, description)

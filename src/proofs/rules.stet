@@ -135,10 +135,12 @@ proof fn visits_fetch_the_same(manifest: Manifest, plan: Plan, description: Desc
     == requests_made(plan, plan.app.visits)
 
   fetched_by_id(manifest, plan, description)
+  cache = empty_cache(plan)
   prove every at, visit in description.visits {
-    visit_bytes(manifest, visit) == bytes_for_visit(plan, plan.app.visits[at], plan.bundles.size)
+    visit_bytes(manifest, visit)
+        == bytes_for_visit(plan, plan.app.visits[at], cache, plan.bundles.size)
       and visit_requests(manifest, visit)
-        == requests_for_visit(plan, plan.app.visits[at], plan.bundles.size)
+        == requests_for_visit(plan, plan.app.visits[at], cache, plan.bundles.size)
   } by {
     prove every screen, entry in manifest.screens {
       visit.screens.has(entry.name)
@@ -146,7 +148,7 @@ proof fn visits_fetch_the_same(manifest: Manifest, plan: Plan, description: Desc
     }
 
     prove every number in 0..plan.bundles.size {
-      is_opened(manifest, visit, number) == is_fetched(plan, plan.app.visits[at].screens, number)
+      is_opened(manifest, visit, number) == misses_cache(plan, plan.app.visits[at], cache, number)
     }
   }
 
