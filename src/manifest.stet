@@ -205,7 +205,7 @@ fn screen_entries(
       name: screen.name,
       bundles: plan.downloads[at].map(number => ids[number]),
       needed_bytes: screen.needs.sum(needed => plan.app.modules[needed].bytes),
-      fetched_bytes: plan.downloads[at].sum(number => plan.bundles[number].bytes),
+      fetched_bytes: plan.screen_bytes(at),
       replayed_bytes: Both {
         old_plan: old_replay.bytes_by_screen[at],
         new_plan: new_replay.bytes_by_screen[at],

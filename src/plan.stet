@@ -98,6 +98,11 @@ pub fn Plan.merged(take self, labels: [Size]) -> Plan {
   Plan.new(@app, @bundle_of.map(number => labels[number]))
 }
 
+// What the screen fetches in order to load, from an empty cache.
+pub fn Plan.screen_bytes(self, screen: Size) -> Int {
+  @downloads[screen].sum(number => @bundles[number].bytes)
+}
+
 fn make_bundles(app: App, member_lists: [List<Size>]) -> List<Bundle> {
   proved require every members in member_lists {
     every member in members { member < app.modules.size }

@@ -99,7 +99,7 @@ fn heavy_screens(manifest: Manifest, old_plan: Plan) -> List<Weight> {
 
   var heavy = List<Weight>()
   for at, entry in manifest.screens {
-    old_bytes = old_plan.downloads[at].sum(number => old_plan.bundles[number].bytes)
+    old_bytes = old_plan.screen_bytes(at)
 
     // A screen's bytes fit in an Int, but twice them may not.
     if i128(entry.fetched_bytes) > 2 * i128(old_bytes) {
