@@ -11,17 +11,19 @@ pub spec fn have_same_users(screens: [Screen], a: Int, b: Int) -> Bool {
 
 // Merging may add to a group of the first grouping, but never splits one.
 pub spec fn keeps_groups(plan: Plan) -> Bool {
-  every a, home in plan.bundle_of {
+  every a, holder in plan.bundle_of {
     every b, other in plan.bundle_of {
-      if have_same_users(plan.app.screens, a, b) { home == other }
+      if have_same_users(plan.app.screens, a, b) { holder == other }
     }
   }
 }
 
 // Whether two modules share a bundle exactly when the same screens need them.
 pub fn is_grouped_by_users(plan: Plan) -> Bool {
-  claim result == every a, home in plan.bundle_of {
-    every b, other in plan.bundle_of { (home == other) == have_same_users(plan.app.screens, a, b) }
+  claim result == every a, holder in plan.bundle_of {
+    every b, other in plan.bundle_of {
+      (holder == other) == have_same_users(plan.app.screens, a, b)
+    }
   }
 
   users = list_users(plan.app)

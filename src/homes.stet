@@ -1,5 +1,7 @@
 // Puts the groups of the first grouping back where the last release had them. Like merging, it only
 // proposes labels, which Plan.merged turns into a plan that keeps the rules.
+//
+// A group's *home* is the bundle of the last release that held most of it.
 import bitset { BitSet }
 import ./app { App }
 import ./last { LastRelease }

@@ -12,17 +12,17 @@ pub type Plan {
   pub readonly downloads: List<List<Size>>,  // For each screen, the bundles that it fetches.
 }
   claim @bundle_of.size == @app.modules.size and @downloads.size == @app.screens.size
-  claim every home in @bundle_of { home < @bundles.size }
+  claim every number in @bundle_of { number < @bundles.size }
   claim every bundle in @bundles {
     every member in bundle.modules { member < @app.modules.size }
   }
   claim every fetched in @downloads {
     every number in fetched { number < @bundles.size }
   }
-  // **One home.** Each module is listed once in its own bundle, and in no other.
+  // **One bundle each.** Each module is listed once in its own bundle, and in no other.
   claim every number, bundle in @bundles {
-    every member, home in @bundle_of {
-      bundle.modules.count(each => each == member) == if home == number { 1 } else { 0 }
+    every member, holder in @bundle_of {
+      bundle.modules.count(each => each == member) == if holder == number { 1 } else { 0 }
     }
   }
   // **Nothing missing.** A screen fetches a bundle that lists each module that it needs.
@@ -157,8 +157,8 @@ fn list_members(bundle_of: [Size], count: Size) -> List<List<Size>> {
   }
 
   claim every number, members in result {
-    every member, home in bundle_of {
-      members.count(each => each == member) == if home == number { 1 } else { 0 }
+    every member, holder in bundle_of {
+      members.count(each => each == member) == if holder == number { 1 } else { 0 }
     }
   }
 
@@ -166,9 +166,9 @@ fn list_members(bundle_of: [Size], count: Size) -> List<List<Size>> {
   for next, its_bundle in bundle_of {
     // The modules before `next` are each listed once, in their own bundle, and the rest aren't yet.
     invariant every number, members in lists {
-      every member, home in bundle_of {
+      every member, holder in bundle_of {
         members.count(each => each == member)
-          == if member < next and home == number { 1 } else { 0 }
+          == if member < next and holder == number { 1 } else { 0 }
       }
     }
 

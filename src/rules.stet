@@ -14,7 +14,7 @@ import ./replay {
 pub spec fn keeps_rules(manifest: Manifest, description: Description) -> Bool {
   is_well_formed(manifest, description)
     and nothing_missing(manifest, description)
-    and one_home(manifest, description)
+    and one_bundle_each(manifest, description)
     and nothing_exposed(manifest, description)
     and no_more_bytes(manifest, description)
     and no_higher_cost(manifest, description)
@@ -53,7 +53,7 @@ spec fn nothing_missing(manifest: Manifest, description: Description) -> Bool {
 }
 
 // Rule 2. Each module's name appears once in all the bundles, and no other name does.
-spec fn one_home(manifest: Manifest, description: Description) -> Bool {
+spec fn one_bundle_each(manifest: Manifest, description: Description) -> Bool {
   (every each in description.modules {
     manifest.bundles.sum(bundle => bundle.modules.count(name => name == each.name)) == 1
   })
@@ -174,7 +174,7 @@ proof fn rules_are_kept_for(description: Description, comparison: Comparison, ma
   ids_are_known(manifest, plan, description)
   nothing_is_missing(manifest, plan, description)
   nothing_is_extra(manifest, plan, description)
-  each_has_one_home(manifest, plan, description)
+  each_is_in_one_bundle(manifest, plan, description)
   nothing_is_exposed(manifest, plan, description)
   visits_fetch_the_same(manifest, plan, description)
   groups_are_kept(manifest, plan, description)

@@ -87,20 +87,20 @@ def check(app, manifest):
         assert bundle["bytes"] == sum(sizes[name] for name in bundle["modules"])
         assert all((name in public) == bundle["public"] for name in bundle["modules"])
 
-    home = {name: number for number, bundle in bundles.items() for name in bundle["modules"]}
+    bundle_of = {name: number for number, bundle in bundles.items() for name in bundle["modules"]}
     position = {number: at for at, number in enumerate(bundles)}
-    users, home_of_group = {name: set() for name in sizes}, {}
+    users, bundle_of_group = {name: set() for name in sizes}, {}
     for screen in app["screens"]:
         for name in screen["modules"]:
             users[name].add(screen["name"])
     for name, group in users.items():
-        assert home_of_group.setdefault(frozenset(group), home[name]) == home[name]
+        assert bundle_of_group.setdefault(frozenset(group), bundle_of[name]) == bundle_of[name]
 
     for screen in app["screens"]:
         entry = screens[screen["name"]]
         received = {name for number in entry["bundles"] for name in bundles[number]["modules"]}
         assert received >= set(screen["modules"])
-        assert entry["bundles"] == sorted({home[name] for name in screen["modules"]},
+        assert entry["bundles"] == sorted({bundle_of[name] for name in screen["modules"]},
                                           key=position.get)
         assert screen["admin"] or received <= public
         assert len(entry["bundles"]) <= app["request_limit"]

@@ -98,9 +98,9 @@ proof fn nothing_is_extra(manifest: Manifest, plan: Plan, description: Descripti
   }
 }
 
-proof fn each_has_one_home(manifest: Manifest, plan: Plan, description: Description) {
+proof fn each_is_in_one_bundle(manifest: Manifest, plan: Plan, description: Description) {
   require is_manifest_of(manifest, plan, description)
-  claim one_home(manifest, description)
+  claim one_bundle_each(manifest, description)
 
   counted_by_name(manifest, plan, description)
   prove every at, each in description.modules {
