@@ -162,7 +162,8 @@ pub spec fn Comparison.is_new_plan_worse(self) -> Bool {
     or cost_of(@new_way.plan) > cost_of(@old_way.plan)
 }
 
-pub spec fn Comparison.winner(self) -> Plan {
+// The plan that the claims say has to ship. The code gets it from `shipped`, with its replay.
+pub spec fn Comparison.plan_to_ship(self) -> Plan {
   if @is_new_plan_worse() { @old_way.plan } else { @new_way.plan }
 }
 
@@ -172,18 +173,13 @@ pub fn Comparison.rejects_new_plan(self) -> Bool {
   @new_way.replay.totals.bytes > @old_way.replay.totals.bytes or @new_way.cost() > @old_way.cost()
 }
 
-pub fn Comparison.shipped(self) -> read Plan {
-  claim identical(result, @winner())
+pub fn Comparison.shipped(self) -> read Candidate {
+  claim identical(result.plan, @plan_to_ship())
 
   // Whatever ships, the visitors are no worse off than they were.
-  claim bytes_fetched(result, result.app.visits) <= bytes_fetched(@old_way.plan, result.app.visits)
-  claim cost_of(result) <= cost_of(@old_way.plan)
-
-  @shipped_way().plan
-}
-
-pub fn Comparison.shipped_way(self) -> read Candidate {
-  claim identical(result.plan, @winner())
+  claim bytes_fetched(result.plan, result.plan.app.visits)
+    <= bytes_fetched(@old_way.plan, result.plan.app.visits)
+  claim cost_of(result.plan) <= cost_of(@old_way.plan)
 
   if @rejects_new_plan() { @old_way } else { @new_way }
 }

@@ -11,7 +11,7 @@ test "the new plan ships if it fetches fewer bytes" {
   comparison = Comparison.run(app)
   expect comparison.old_way.plan.bundle_of == [0, 0, 1]
     and comparison.old_way.replay.totals.bytes == 56_500
-  expect comparison.shipped().bundle_of == [0, 1, 1]
+  expect comparison.shipped().plan.bundle_of == [0, 1, 1]
     and comparison.new_way.replay.totals.bytes == 53_520
   expect not comparison.rejects_new_plan()
 }
@@ -35,7 +35,7 @@ test "the new plan is rejected if it fetches one byte more" {
   comparison = Comparison.run(app)
   expect comparison.new_way.replay.totals.bytes == 21
     and comparison.old_way.replay.totals.bytes == 20
-  expect comparison.rejects_new_plan() and comparison.shipped().bundle_of == [0, 0, 1]
+  expect comparison.rejects_new_plan() and comparison.shipped().plan.bundle_of == [0, 0, 1]
 }
 
 test "both plans keep the first grouping, and neither is ever refused" (seed: u32) {
@@ -56,7 +56,7 @@ test "bytes that the new plan saves can pay for fewer requests" {
   screens = "all:map,chart,table trip:map stats:chart,table sheet:table one:cart two:pay"
   app = sketch(modules, screens, "100:trip 100:stats 1:sheet 9:one,two 1:one", limit: 2, cost: 10)
   comparison = Comparison.run(app)
-  expect comparison.shipped().bundle_of == [0, 1, 1, 2, 2]
+  expect comparison.shipped().plan.bundle_of == [0, 1, 1, 2, 2]
 }
 
 // Meeting the limit takes 2,980 bytes fewer than the old plan does, and merging cart with pay
@@ -68,7 +68,7 @@ test "every spare byte can be spent on requests, and no more" {
   app = sketch(modules, screens, "100:trip 100:stats 1:sheet 9:one,two 1:one", limit: 2, cost: 999)
   comparison = Comparison.run(app)
   expect not comparison.rejects_new_plan()
-  expect comparison.shipped().bundle_of[3..] == if pay == 2980 { [2, 2] } else { [2, 3] }
+  expect comparison.shipped().plan.bundle_of[3..] == if pay == 2980 { [2, 2] } else { [2, 3] }
 }
 
 fn exact_cost(totals: Totals, app: App) -> i128 {

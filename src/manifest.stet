@@ -34,7 +34,7 @@ pub Manifest is Json
 pub spec fn Manifest.ids(self) -> [Amount] { @bundles.map(bundle => bundle.id) }
 
 pub spec fn Manifest.is_of(self, comparison: Comparison) -> Bool {
-  describes(self, comparison.winner())
+  describes(self, comparison.plan_to_ship())
     and (@plan is :new_rejected) == comparison.is_new_plan_worse()
     and reports_replays(self, comparison.old_way.plan, comparison.new_way.plan)
 }
@@ -97,7 +97,10 @@ pub spec fn Manifest.stands_alone(self) -> Bool {
 pub fn Manifest.new(comparison: Comparison) -> Manifest {
   claim result.is_of(comparison) and result.stands_alone() and result.has_no_prefetch()
 
-  with_ids(comparison, List.filled_by(comparison.shipped().bundles.size, number => Amount(number)))
+  with_ids(
+    comparison,
+    List.filled_by(comparison.shipped().plan.bundles.size, number => Amount(number)),
+  )
 }
 
 pub spec fn Manifest.is_of_release(self, release: Release) -> Bool {
@@ -145,11 +148,11 @@ pub spec fn lists_prefetches(manifest: Manifest, plan: Plan, percent: Threshold?
 pub fn Manifest.with_prefetch(take self, comparison: Comparison, percent: Threshold?) -> Manifest {
   proved require @is_of(comparison) and @has_no_prefetch()
   claim same_but_for_prefetch(result, old self) and result.is_of(comparison)
-  claim lists_prefetches(result, comparison.winner(), percent)
+  claim lists_prefetches(result, comparison.plan_to_ship(), percent)
 
   threshold = percent else return self
   var manifest = self
-  for at, numbers in list_prefetches(comparison.shipped(), threshold) {
+  for at, numbers in list_prefetches(comparison.shipped().plan, threshold) {
     manifest.screens[at].prefetch = numbers.map(number => manifest.bundles[number].id)
   }
 
@@ -157,7 +160,7 @@ pub fn Manifest.with_prefetch(take self, comparison: Comparison, percent: Thresh
 }
 
 fn with_ids(comparison: Comparison, ids: [Amount]) -> Manifest {
-  require ids.size == comparison.shipped().bundles.size
+  require ids.size == comparison.shipped().plan.bundles.size
   claim result.is_of(comparison) and result.ids() == ids
   claim result.release is none and result.next_id is none and result.has_no_prefetch()
 
@@ -166,8 +169,8 @@ fn with_ids(comparison: Comparison, ids: [Amount]) -> Manifest {
   Manifest {
     plan: if comparison.rejects_new_plan() { :new_rejected } else { :new_accepted },
     replay: Both { old_plan: old_replay.totals, new_plan: new_replay.totals },
-    bundles: bundle_entries(comparison.shipped(), ids),
-    screens: screen_entries(comparison.shipped(), ids, old_replay, new_replay),
+    bundles: bundle_entries(comparison.shipped().plan, ids),
+    screens: screen_entries(comparison.shipped().plan, ids, old_replay, new_replay),
   }
 }
 

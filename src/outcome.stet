@@ -41,7 +41,7 @@ pub fn Outcome.new(app: App, last: LastRelease?, prefetch: Threshold?) -> Outcom
 
   manifest = plain.with_prefetch(comparison, prefetch)
   proof rules_are_kept(comparison, manifest)
-  proof prefetch_is_right(manifest, comparison.winner(), prefetch)
+  proof prefetch_is_right(manifest, comparison.plan_to_ship(), prefetch)
   Outcome { manifest, comparison }
 }
 

@@ -54,13 +54,13 @@ pub spec fn Release.is_between(
   app = fresh.old_way.plan.app
   identical(carried.old_way, fresh.old_way)
     and @decision.carried_plan.is_of(carried.new_way.plan, last)
-    and @decision.fresh_plan.is_of(fresh.winner(), last)
+    and @decision.fresh_plan.is_of(fresh.plan_to_ship(), last)
     and (@decision.choice is :carried)
       == (not carried.is_new_plan_worse()
         and @decision.carried_plan.weighed(app.returning_percent, app.request_cost)
           <= @decision.fresh_plan.weighed(app.returning_percent, app.request_cost))
     and identical(@comparison, if @decision.choice is :carried { carried } else { fresh })
-    and @numbering.is_of(@comparison.winner(), last)
+    and @numbering.is_of(@comparison.plan_to_ship(), last)
 }
 
 pub fn Release.new(take fresh: Comparison, last: LastRelease) -> Release {
@@ -75,12 +75,12 @@ pub fn Release.new(take fresh: Comparison, last: LastRelease) -> Release {
   app = fresh.groups.app
   carried = fresh.carried_from(last)
   carried_plan = Figures.of(carried.new_way, last)
-  fresh_plan = Figures.of(fresh.shipped_way(), last)
+  fresh_plan = Figures.of(fresh.shipped(), last)
   is_carried = not carried.rejects_new_plan()
     and carried_plan.release_cost(app) <= fresh_plan.release_cost(app)
 
   comparison = if is_carried { carried } else { fresh }
-  numbering = Numbering.new(comparison.shipped(), last)
+  numbering = Numbering.new(comparison.shipped().plan, last)
   choice: Choice = if is_carried { :carried } else { :fresh }
   Release { decision: Decision { choice, carried_plan, fresh_plan }, comparison, numbering }
 }

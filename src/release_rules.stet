@@ -96,7 +96,7 @@ proof fn release_follows_for(
     if fresh.old_way.plan.app.matches(description) { follows(manifest, last, description) }
   } by {
     // Once "unchanged" means the same by name as by position, the three rules follow in turn.
-    same_by_name(manifest, release.comparison.winner(), last, description)
+    same_by_name(manifest, release.comparison.plan_to_ship(), last, description)
     prove keeps_unchanged_ids(manifest, last, description)
     prove reuses_no_id(manifest, last)
     prove has_right_choice(manifest, description)

@@ -170,7 +170,7 @@ proof fn rules_are_kept_for(description: Description, comparison: Comparison, ma
   require manifest.is_of(comparison), manifest.ids().all_distinct(id => id)
   claim keeps_rules(manifest, description)
 
-  plan = comparison.winner()
+  plan = comparison.plan_to_ship()
   ids_are_known(manifest, plan, description)
   nothing_is_missing(manifest, plan, description)
   nothing_is_extra(manifest, plan, description)
