@@ -2,7 +2,7 @@
 // time.
 import ./app { App, Visit, mark_all }
 import ./plan { Plan }
-import ./replay { fetches, is_fetched }
+import ./replay { has_download, is_fetched }
 
 // How many in 100 of a screen's visitors have to open another screen next.
 pub type Threshold = Int where 1 <= it <= 100
@@ -34,7 +34,7 @@ pub spec fn is_likely_next(visits: [Visit], percent: Int, from: Int, to: Int) ->
 
 pub spec fn should_prefetch(plan: Plan, percent: Int, screen: Int, number: Int) -> Bool {
   may_prefetch(plan, screen, number) and any next in 0..plan.app.screens.size {
-    is_likely_next(plan.app.visits, percent, screen, next) and fetches(plan, next, number)
+    is_likely_next(plan.app.visits, percent, screen, next) and has_download(plan, next, number)
   }
 }
 
@@ -42,7 +42,7 @@ pub spec fn should_prefetch(plan: Plan, percent: Int, screen: Int, number: Int) 
 spec fn may_prefetch(plan: Plan, screen: Int, number: Int) -> Bool {
   0 <= screen < plan.app.screens.size
     and 0 <= number < plan.bundles.size
-    and not fetches(plan, screen, number)
+    and not has_download(plan, screen, number)
     and (plan.app.screens[screen].is_admin or plan.bundles[number].is_public)
 }
 
@@ -79,7 +79,7 @@ fn bundles_to_prefetch(plan: Plan, screen: Size, next_screens: [Size]) -> List<S
   for number in plan.downloads[screen] { is_lacking[number] = false }
   prove every number in 0..plan.bundles.size {
     is_lacking[number]
-      == (is_fetched(plan, next_screens, number) and not fetches(plan, screen, number))
+      == (is_fetched(plan, next_screens, number) and not has_download(plan, screen, number))
   }
 
   // Anyone can open a public screen, so it gets no administrator-only code, whatever comes next.

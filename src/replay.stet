@@ -91,16 +91,16 @@ pub spec fn misses_cache(plan: Plan, visit: Visit, is_cached: [Bool], number: In
 spec fn is_first_to_fetch(plan: Plan, opened: [Size], screen: Int, number: Int) -> Bool {
   any step, each in opened {
     each == screen
-      and fetches(plan, screen, number)
-      and every earlier in 0..step { not fetches(plan, opened[earlier], number) }
+      and has_download(plan, screen, number)
+      and every earlier in 0..step { not has_download(plan, opened[earlier], number) }
   }
 }
 
 pub spec fn is_fetched(plan: Plan, opened: [Size], number: Int) -> Bool {
-  any screen in opened { fetches(plan, screen, number) }
+  any screen in opened { has_download(plan, screen, number) }
 }
 
-pub spec fn fetches(plan: Plan, screen: Int, number: Int) -> Bool {
+pub spec fn has_download(plan: Plan, screen: Int, number: Int) -> Bool {
   0 <= screen < plan.downloads.size and any each in plan.downloads[screen] { each == number }
 }
 
