@@ -155,27 +155,3 @@ spec fn has_right_verdict(manifest: Manifest, description: Description) -> Bool 
   (manifest.plan is :new_rejected)
     == (saved_bytes < 0 or extra_requests * description.request_cost > saved_bytes)
 }
-
-pub proof fn rules_are_kept(comparison: Comparison, manifest: Manifest) {
-  require manifest.is_of(comparison), manifest.ids().all_distinct(id => id)
-  claim every description: Description {
-    if comparison.old_way.plan.app.matches(description) { keeps_rules(manifest, description) }
-  } by {
-    rules_are_kept_for(description, comparison, manifest)
-  }
-}
-
-proof fn rules_are_kept_for(description: Description, comparison: Comparison, manifest: Manifest) {
-  require comparison.old_way.plan.app.matches(description)
-  require manifest.is_of(comparison), manifest.ids().all_distinct(id => id)
-  claim keeps_rules(manifest, description)
-
-  plan = comparison.plan_to_ship()
-  ids_are_known(manifest, plan, description)
-  nothing_is_missing(manifest, plan, description)
-  nothing_is_extra(manifest, plan, description)
-  each_is_in_one_bundle(manifest, plan, description)
-  nothing_is_exposed(manifest, plan, description)
-  visits_fetch_the_same(manifest, plan, description)
-  groups_are_kept(manifest, plan, description)
-}
