@@ -134,11 +134,11 @@ This is greedy, so it may miss the best plan.
 ## How long it takes
 **At the same sizes, a run can take seconds or minutes.** These times were measured on generated
 applications with 10,000 modules, 300 screens and a limit of 25. They vary from run to run by a quarter
-or so, and more between machines. [slow/timings.py](slow/timings.py) repeats the last three.
+or so, and more between machines. [slow/timings.py](slow/timings.py) repeats them.
 
 | Each module is on | Groups | Visits | Time |
 |-|-|-|-|
-| mostly a few neighboring screens | 6,663 | 10,000, of 1 to 7 neighboring screens, mostly with small counts | 3 s |
+| mostly a few neighboring screens | 6,173 | 10,000, of 1 to 7 neighboring screens, mostly with small counts | 2 s |
 | mostly a few random screens | 6,499 | 10,000, of 1 to 8 random screens, with counts of 1 to 1,000 | 13 s |
 | 1 to 300 random screens | 9,968 | the same | 80 to 100 s |
 | 1 to 300 random screens | 9,968 | 1,000 of that kind | 15 s |

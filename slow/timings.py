@@ -1,11 +1,12 @@
 #!/usr/bin/env python3
-"""Times README.md's slow shapes, which takes a few minutes. Run it as `slow/timings.py tmp/main`."""
-import collections
-import json
+"""Repeats README.md's table of times, in a few minutes. Run it as `slow/timings.py tmp/main`."""
+import os
+import pathlib
 import random
-import subprocess
 import sys
-import time
+
+sys.path.insert(0, str(pathlib.Path(__file__).resolve().parent.parent / "test"))
+from harness import describe, groups_of, large_app, run
 
 MODULES, SCREENS = 10_000, 300
 
@@ -18,41 +19,23 @@ def many_screens(rng):
     return rng.randint(1, SCREENS)
 
 
-def scattered_app(user_count, visit_count, request_limit):
+def scattered_app(user_count, visit_count):
     """Each module is on `user_count(rng)` random screens, and each visit opens 1 to 8."""
     rng = random.Random(1)
-    names = [f"s{at}" for at in range(SCREENS)]
-    modules, needs = [], {name: [] for name in names}
-    for number in range(MODULES):
-        modules.append({"name": f"m{number}", "bytes": int(rng.lognormvariate(8, 1.3))})
-        for user in rng.sample(names, user_count(rng)):
-            needs[user].append(f"m{number}")
-
-    return {
-        "request_limit": request_limit,
-        "modules": modules,
-        "screens": [{"name": name, "admin": False, "modules": needs[name]} for name in names],
-        "visits": [{"screens": rng.sample(names, rng.randint(1, 8)), "count": rng.randint(1, 1000)}
-                   for _ in range(visit_count)],
-    }
+    screens = range(SCREENS)
+    modules = [(int(rng.lognormvariate(8, 1.3)), rng.sample(screens, user_count(rng)))
+               for _ in range(MODULES)]
+    visits = [(rng.sample(screens, rng.randint(1, 8)), rng.randint(1, 1000))
+              for _ in range(visit_count)]
+    return describe(modules, SCREENS, visits, request_limit=25)
 
 
-def group_count(app):
-    users = collections.defaultdict(list)
-    for screen in app["screens"]:
-        for name in screen["modules"]:
-            users[name].append(screen["name"])
-    return len({tuple(screens) for screens in users.values()})
-
-
-for user_count, visit_count, request_limit in [
-    (few_screens, 10_000, 25),
-    (many_screens, 10_000, 25),
-    (many_screens, 1_000, 25),
+os.environ["PROGRAM"] = sys.argv[1]
+for shape, app in [
+    ("a few neighboring screens", large_app(MODULES, SCREENS, 10_000)),
+    ("a few random screens", scattered_app(few_screens, 10_000)),
+    ("1 to 300 random screens", scattered_app(many_screens, 10_000)),
+    ("1 to 300 random screens", scattered_app(many_screens, 1_000)),
 ]:
-    app = scattered_app(user_count, visit_count, request_limit)
-    source = json.dumps(app).encode()
-    start = time.monotonic()
-    subprocess.run([sys.argv[1]], input=source, capture_output=True, check=True)
-    print(f"{user_count.__name__}, {group_count(app):,} groups, {visit_count:,} visits, "
-          f"limit {request_limit}: {time.monotonic() - start:.0f} s", flush=True)
+    print(f"{shape}, {len(groups_of(app)):,} groups, {len(app['visits']):,} visits: "
+          f"{run(app).seconds:.0f} s", flush=True)

@@ -3,62 +3,16 @@
 import collections
 import itertools
 import json
-import os
 import random
-import subprocess
 
-
-def large_app(module_count, screen_count, visit_count):
-    """Most modules and visits keep to nearby screens. The last tenth are an administrator's."""
-    rng = random.Random(1)
-    first_admin = screen_count * 9 // 10
-
-    def nearby(count):
-        start = rng.randrange(screen_count)
-        return [(start + rng.randrange(10)) % screen_count for _ in range(count)]
-
-    modules, needs = [], [[] for _ in range(screen_count)]
-    for number in range(module_count):
-        kind = rng.random()
-        if kind < 0.03:
-            users = range(screen_count)
-        elif kind < 0.15:
-            users = rng.sample(range(screen_count), rng.randint(2, screen_count // 4))
-        else:
-            users = nearby(rng.randrange(6))
-        modules.append({
-            "name": f"m{number}",
-            "bytes": int(rng.lognormvariate(8, 1.3)),
-            "admin_only": number % 2 == 0 and all(user >= first_admin for user in users),
-        })
-        for user in users:
-            needs[user].append(f"m{number}")
-
-    return {
-        "request_limit": 25,
-        "modules": modules,
-        "screens": [
-            {"name": f"s{at}", "admin": at >= first_admin, "modules": needed}
-            for at, needed in enumerate(needs)
-        ],
-        "visits": [
-            {"screens": [f"s{at}" for at in nearby(rng.randint(1, 7))],
-             "count": int(rng.paretovariate(0.8))}
-            for _ in range(visit_count)
-        ],
-    }
+from harness import describe, groups_of, large_app, run
 
 
 def heaviest_app():
     """Its totals are within a few bytes of the largest that are allowed."""
     size = (2**63 - 1) // (3 * (2**20 + 3)) - 1000
-    return {
-        "request_limit": 1,
-        "modules": [{"name": name, "bytes": size} for name in "abc"],
-        "screens": [{"name": names, "admin": False, "modules": list(names)}
-                    for names in ["a", "ab", "abc"]],
-        "visits": [{"screens": ["a", "abc"], "count": 2**20}],
-    }
+    modules = [(size, [0, 1, 2]), (size, [1, 2]), (size, [2])]
+    return describe(modules, 3, [([0, 2], 2**20)], request_limit=1)
 
 
 def plan(app, last=None, percent=None):
@@ -68,9 +22,7 @@ def plan(app, last=None, percent=None):
             json.dump(last, file)
         options += ["--last", "last.json"]
 
-    run = subprocess.run([os.environ["PROGRAM"], *options], input=json.dumps(app).encode(),
-                         stdout=subprocess.PIPE, check=True)
-    manifest = json.loads(run.stdout)
+    manifest = run(app, *options).manifest
     check(app, manifest)
     return manifest
 
@@ -89,12 +41,8 @@ def check(app, manifest):
 
     bundle_of = {name: number for number, bundle in bundles.items() for name in bundle["modules"]}
     position = {number: at for at, number in enumerate(bundles)}
-    users, bundle_of_group = {name: set() for name in sizes}, {}
-    for screen in app["screens"]:
-        for name in screen["modules"]:
-            users[name].add(screen["name"])
-    for name, group in users.items():
-        assert bundle_of_group.setdefault(frozenset(group), bundle_of[name]) == bundle_of[name]
+    for group in groups_of(app):
+        assert len({bundle_of[name] for name in group}) == 1
 
     for screen in app["screens"]:
         entry = screens[screen["name"]]
@@ -176,17 +124,13 @@ def check_prefetch(app, manifest, plain, percent):
 
 
 def check_warnings(app):
-    def run(visits):
-        done = subprocess.run([os.environ["PROGRAM"]], input=json.dumps({**app, "visits": visits}),
-                              capture_output=True, text=True, check=True)
-        return json.loads(done.stdout)["screens"], done.stderr.splitlines()
-
     # The old plan ignores the visits, so one visitor for each screen replays what it gives them.
-    alone, _ = run([{"screens": [screen["name"]]} for screen in app["screens"]])
-    old_bytes = [entry["replayed_bytes"]["old_plan"] for entry in alone]
+    alone = run({**app, "visits": [{"screens": [screen["name"]]} for screen in app["screens"]]})
+    old_bytes = [entry["replayed_bytes"]["old_plan"] for entry in alone.manifest["screens"]]
 
     # With only a few popular screens, the others are loaded with code that they don't need.
-    screens, lines = run([{**visit, "count": 10**6} for visit in app["visits"][:20]])
+    skewed = run({**app, "visits": [{**visit, "count": 10**6} for visit in app["visits"][:20]]})
+    screens, lines = skewed.manifest["screens"], skewed.warnings
     assert lines and lines == [
         f"regroup: screen {entry['name']} fetches {entry['fetched_bytes']:,} bytes, "
         f"where the old plan gives it {old:,}"

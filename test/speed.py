@@ -4,30 +4,11 @@
 The yardstick is a run on the same application with nothing to merge, which prices every pair of
 groups and then stops. Both runs are measured in CPU time, so the machine's speed doesn't matter.
 """
-import json
-import os
 import random
-import resource
-import subprocess
+
+from harness import describe, run
 
 MAX_SLOWDOWN = 12
-
-
-def describe(modules, screen_count, visits, **settings):
-    """A module is its size and the screens that need it. A visit is its screens and its count."""
-    needs = [[] for _ in range(screen_count)]
-    for number, (_, users) in enumerate(modules):
-        for user in users:
-            needs[user].append(f"m{number}")
-
-    return {
-        **settings,
-        "modules": [{"name": f"m{at}", "bytes": size} for at, (size, _) in enumerate(modules)],
-        "screens": [{"name": f"s{at}", "admin": False, "modules": needed}
-                    for at, needed in enumerate(needs)],
-        "visits": [{"screens": [f"s{at}" for at in opened], "count": count}
-                   for opened, count in visits],
-    }
 
 
 def with_empty_modules():
@@ -79,19 +60,11 @@ def with_few_visits(app):
     return {**app, "visits": visits}
 
 
-def cpu_seconds(app):
-    before = resource.getrusage(resource.RUSAGE_CHILDREN)
-    subprocess.run([os.environ["PROGRAM"]], input=json.dumps(app).encode(), capture_output=True,
-                   check=True)
-    after = resource.getrusage(resource.RUSAGE_CHILDREN)
-    return after.ru_utime + after.ru_stime - before.ru_utime - before.ru_stime
-
-
 def slowdown(app):
     # With no bytes to spare, a pair is only sure to be priced in full if it can waste none.
     empty = [{**module, "bytes": 0} for module in app["modules"]]
     nothing_to_merge = {**app, "modules": empty, "request_limit": len(empty), "request_cost": 0}
-    return cpu_seconds(app) / cpu_seconds(nothing_to_merge)
+    return run(app).cpu_seconds / run(nothing_to_merge).cpu_seconds
 
 
 slowdowns = {f"seed {seed}": slowdown(drawn_app(seed)) for seed in range(40)}
