@@ -95,7 +95,7 @@ fn slow_is_likely_next(visits: [VisitDescription], from: Text, to: Text, percent
   from != to and visitors > 0 and followers * 100 >= visitors * percent
 }
 
-// Adds the lists by name, as README.md describes them. Rule 3 leaves out administrator-only code.
+// Adds the lists by name, as README.md and NOTES.md describe them, and with rule 3.
 fn slow_with_prefetch(take plain: Manifest, site: Description, percent: Int) -> Manifest {
   var manifest = copy plain
   for at, screen in plain.screens {
