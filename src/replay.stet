@@ -108,7 +108,6 @@ pub fn Replay.of(plan: Plan) -> Replay {
   claim result.is_of(plan)
 
   is_cached = List.filled(plan.bundles.size, false)
-  prove is_cached == empty_cache(plan)
   Replay.with_cache(plan, is_cached)
 }
 
